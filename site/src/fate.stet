@@ -1,0 +1,73 @@
+// When a bob counts as settled. At each step the bob is either calm at one magnet, which means slow
+// and close to it, or it isn't. Only a long enough unbroken stay assigns it to that magnet.
+
+pub const most_magnets = 6
+
+// This is longer than one whole swing over a magnet, so a bob that merely pauses at the end of a
+// wide swing isn't mistaken for one at rest.
+pub const steps_to_settle = 75
+
+pub type MagnetId = u32 where it < most_magnets
+pub type StayLength = u32 where 1 <= it < steps_to_settle
+
+pub type Fate = roaming | lingering(magnet: MagnetId, steps: StayLength) | settled(magnet: MagnetId)
+
+// The magnet that the bob has been assigned to, if any.
+pub fn Fate.resting_place(self) -> MagnetId? {
+  if self is :settled(magnet) { magnet } else { none }
+}
+
+// The fate one step later, given the magnet at which the bob was calm in that step.
+pub fn Fate.after(self, calm_at: MagnetId?) -> Fate {
+  // An assignment is never taken back or changed.
+  claim if self is :settled(_) { result == self }
+
+  if self is :settled(_) { return self }
+  here = calm_at else return :roaming
+  match self {
+    :lingering(magnet, steps) if magnet == here => if steps + 1 == steps_to_settle {
+      :settled(here)
+    } else {
+      :lingering(here, steps + 1)
+    }
+    else => :lingering(here, 1)
+  }
+}
+
+// The fate of a bob after the first `end` steps of its history.
+spec fn fate_after(history: [MagnetId?], end: Int) -> Fate {
+  require 0 <= end <= history.size
+
+  if end == 0 { :roaming } else { fate_after(history, end - 1).after(history[end - 1]) }
+}
+
+// Whether the bob was calm at this magnet in each of the `steps` steps before `end`.
+spec fn has_stayed(history: [MagnetId?], end: Int, magnet: MagnetId, steps: Int) -> Bool {
+  steps <= end <= history.size and every at in end - steps..end { history[at] == some(magnet) }
+}
+
+// Whatever a bob does, it's assigned to a magnet only after a full, unbroken stay there.
+pub proof fn settles_only_after_a_stay(history: [MagnetId?], end: Int) {
+  require 0 <= end <= history.size
+  claim match fate_after(history, end) {
+    :roaming => true
+    :lingering(magnet, steps) => has_stayed(history, end, magnet, steps)
+    :settled(magnet) => any at in 0..=end { has_stayed(history, at, magnet, steps_to_settle) }
+  }
+
+  if end > 0 { settles_only_after_a_stay(history, end - 1) }
+}
+
+// No step of a stay goes uncounted, so a bob that makes a full one is never left unassigned.
+pub proof fn every_stay_counts(history: [MagnetId?], end: Int, magnet: MagnetId, steps: Int) {
+  require steps >= 1 and has_stayed(history, end, magnet, steps)
+  claim match fate_after(history, end) {
+    :roaming => false
+    :lingering(at, counted) => at == magnet and counted >= steps
+    :settled(_) => true
+  }
+
+  claim if steps >= steps_to_settle { fate_after(history, end).resting_place() is not none }
+
+  if steps > 1 { every_stay_counts(history, end - 1, magnet, steps - 1) }
+}
