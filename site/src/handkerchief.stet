@@ -1,0 +1,38 @@
+// A whole square of bobs, which swing on the GPU and ignore one another.
+import gpu
+import graphics { Grid }
+import shading { Vec2, vec2 }
+import ./fate { Fate }
+import ./pendulum { Bob, Field }
+import ./square { Square, bob_count, stitches_across }
+
+// A bob keeps its place in the grid wherever it swings, so that place is also its stitch on the
+// map.
+pub type Handkerchief { pub readonly bobs: Grid<Bob>, pub readonly steps: u32 = 0 }
+
+pub fn Handkerchief.new(square: Square) -> Handkerchief {
+  (center, spacing) = (square.center.to_f32(), F32(square.spacing()))
+  var bobs = Grid.filled(stitches_across, stitches_across, Bob { at: Vec2.zero() })
+  bobs.update((column, row, edit bob) => {
+    from_center = vec2(F32(column), F32(row)) - F32(stitches_across - 1) / 2
+    bob.at = center + from_center * spacing
+  })
+
+  Handkerchief { bobs }
+}
+
+// Swings every bob on, until `step` steps have passed since the release.
+pub fn Handkerchief.swing_to(edit self, step: u32, field: Field) {
+  if step <= @steps { return }
+  owed = step - @steps
+  @bobs.update((_, _, edit bob) => {
+    for _ in 0..owed { bob.swing(field) }
+  })
+
+  @steps = step
+}
+
+// A snapshot of every bob's fate, in rows, for the page to read back and count.
+pub fn Handkerchief.fates(self) -> gpu.Buffer<Fate> {
+  gpu.Buffer.filled_by(bob_count, k => @bobs.at(k % stitches_across, k / stitches_across).fate)
+}
