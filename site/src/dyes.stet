@@ -1,0 +1,24 @@
+// Each magnet's name and color.
+import shading { Rgb, srgb }
+import ./fate { MagnetId, most_magnets }
+
+pub data Dye { name: Str, hex: u32 }
+
+pub const dyes: [Dye; most_magnets] = [
+  Dye { name: "Coral", hex: 0xf2545b },
+  Dye { name: "Gold", hex: 0xffc857 },
+  Dye { name: "Teal", hex: 0x1fb5c4 },
+  Dye { name: "Violet", hex: 0x7d5ce8 },
+  Dye { name: "Mint", hex: 0xb5f2c2 },
+  Dye { name: "Pink", hex: 0xff9fdc },
+]
+
+const colors: [Rgb; most_magnets] = to_light(dyes)
+
+fn to_light(all: [Dye; most_magnets]) -> [Rgb; most_magnets] {
+  var lights = [srgb(0); most_magnets]
+  for k, dye in all { lights[k] = srgb(dye.hex) }
+  lights
+}
+
+pub fn color_of(magnet: MagnetId) -> Rgb { colors[magnet] }

@@ -1,0 +1,37 @@
+// Helpers for the tests that open the page and look at its pictures.
+import test_tabs { BrowserTab, TestColor, css, open_blank_tab, wait }
+
+pub fn open_page() -> BrowserTab {
+  tab = open_blank_tab()
+  tab.add_gpu()
+  tab.resize(900, 560)
+  tab.visit("/")
+  wait(50ms)
+  tab
+}
+
+// Where a place on the table, in millimeters, is in a picture that shows the whole table.
+pub fn pixel_of(tab: BrowserTab, x_mm: F64, y_mm: F64, canvas: Str = "#table") -> (F64, F64) {
+  box = tab.bounding_box(css(canvas))
+  scale = min(box.width, box.height) * 0.9 / 480.0
+  (box.width / 2.0 + x_mm * scale, box.height / 2.0 + y_mm * scale)
+}
+
+pub fn seen_at(tab: BrowserTab, x_mm: F64, y_mm: F64, canvas: Str = "#table") -> Shade {
+  (x, y) = pixel_of(tab, x_mm, y_mm, canvas)
+  shade_of(tab.color_at(css(canvas), x, y))
+}
+
+pub type Shade = dark | pale | coral | gold | teal | violet | other(TestColor)
+
+fn shade_of(color: TestColor) -> Shade {
+  TestColor { r, g, b, .. } = color
+  (least, most) = (min(r, min(g, b)), max(r, max(g, b)))
+  if most < 75 { return :dark }
+  if least > 90 and least * 10 > most * 7 { return :pale }
+  if r * 2 > g * 3 and r * 2 > b * 3 { return :coral }
+  if r > g and g * 3 > b * 4 { return :gold }
+  if g * 2 > r * 3 and b * 2 > r * 3 and g * 10 > b * 7 { return :teal }
+  if b * 2 > g * 3 and r > g { return :violet }
+  :other(color)
+}
