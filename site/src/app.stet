@@ -1,13 +1,12 @@
 // The page. It finds a GPU, and draws the table on each frame.
 import browser
 import gpu
-import graphics
-import shading { vec2 }
-import ./draw/tabletop
-import ./lens { Lens }
+import ./handkerchief { Handkerchief }
 import ./pendulum { Field, usual_friction }
 import ./presets { Preset }
+import ./release { Release }
 import ./square { whole_table }
+import ./stage
 
 var screen: HTMLCanvasElement? = none
 var has_gpu: Bool? = none
@@ -29,15 +28,16 @@ task play {
   run while @has_gpu == true and @screen is some(canvas)
 
   field = Field(Preset.triangle.layout(), usual_friction)
+  var release = Release(whole_table), bobs = Handkerchief(whole_table)
+  var last_frame = await Window.next_frame()
   loop {
-    _ = await Window.next_frame()
-    graphics.resize_to_display(canvas)
-    frame = graphics.Frame.new(canvas)
-    lens = Lens(whole_table, vec2(F32(frame.width), F32(frame.height)))
-    frame.render_to_screen(tabletop.felt, (edit pass) => {
-      tabletop.draw(edit pass, lens, field)
-      tabletop.draw_magnets(edit pass, lens, field)
-    })
+    now = await Window.next_frame()
+
+    // A hidden tab gets no frames, so the gap is limited.
+    release.advance(min((now - last_frame) / 1000.0, 0.25))
+    last_frame = now
+    bobs.swing_to(release.steps_due(), field)
+    stage.draw(canvas, field, release, bobs)
   }
 }
 

@@ -1,5 +1,5 @@
 import test_tabs { open_tab }
-import ./looking { open_page, seen_at }
+import ./looking { look_after, open_page, seen_at }
 
 with test_tabs
 
@@ -8,9 +8,24 @@ test "a browser with no GPU is told what the page needs" {
 }
 
 test "three magnets stand on a dark table" {
+  set_time_limit(3m)
   tab = open_page()
+  look_after(tab, 1s)
   expect seen_at(tab, 0.0, -100.0) == :coral
   expect seen_at(tab, 87.0, 50.0) == :gold
   expect seen_at(tab, -87.0, 50.0) == :teal
   expect seen_at(tab, -262.0, 0.0) == :dark
+}
+
+test "the handkerchief is laid flat, and then draws in and folds" {
+  set_time_limit(3m)
+  tab = open_page()
+  look_after(tab, 1s)
+  expect seen_at(tab, -232.0, 232.0) == :blue and seen_at(tab, 232.0, -232.0) == :blue
+  expect seen_at(tab, 210.0, 15.0) == :pale  // This is the stripe round its border.
+  expect seen_at(tab, 135.0, 15.0) == :violet
+
+  look_after(tab, 3s)
+  expect seen_at(tab, -232.0, 232.0) == :dark
+  expect seen_at(tab, 0.0, -50.0) != :dark
 }

@@ -5,9 +5,18 @@ pub fn open_page() -> BrowserTab {
   tab = open_blank_tab()
   tab.add_gpu()
   tab.resize(900, 560)
+  tab.set_frame_rate(4)
   tab.visit("/")
-  wait(50ms)
+  tab.set_gpu_drawing(false)
   tab
+}
+
+// Lets time pass, and draws only its last frame, since a test's GPU is slow.
+pub fn look_after(tab: BrowserTab, time: Duration) {
+  wait(time - 250ms)
+  tab.set_gpu_drawing(true)
+  wait(250ms)
+  tab.set_gpu_drawing(false)
 }
 
 // Where a place on the table, in millimeters, is in a picture that shows the whole table.
@@ -22,7 +31,7 @@ pub fn seen_at(tab: BrowserTab, x_mm: F64, y_mm: F64, canvas: Str = "#table") ->
   shade_of(tab.color_at(css(canvas), x, y))
 }
 
-pub type Shade = dark | pale | coral | gold | teal | violet | other(TestColor)
+pub type Shade = dark | pale | coral | gold | teal | violet | blue | other(TestColor)
 
 fn shade_of(color: TestColor) -> Shade {
   TestColor { r, g, b, .. } = color
@@ -33,5 +42,6 @@ fn shade_of(color: TestColor) -> Shade {
   if r > g and g * 3 > b * 4 { return :gold }
   if g * 2 > r * 3 and b * 2 > r * 3 and g * 10 > b * 7 { return :teal }
   if b * 2 > g * 3 and r > g { return :violet }
+  if b * 2 > g * 3 { return :blue }
   :other(color)
 }

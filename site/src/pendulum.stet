@@ -32,7 +32,7 @@ pub fn Field.new(layout: Layout, friction: Friction) -> Field {
 pub fn Field.potential(self, at: Vec2) -> F32 {
   var energy = gravity * at.length_squared() / 2
   for k in 0..most_magnets {
-    if k < @count { energy -= 1 / slant_distance(@magnets[k] - at) }
+    if u32(k) < @count { energy -= 1 / slant_distance(@magnets[k] - at) }
   }
 
   energy
@@ -41,7 +41,7 @@ pub fn Field.potential(self, at: Vec2) -> F32 {
 fn Field.force(self, at: Vec2) -> Vec2 {
   var force = at * -gravity
   for k in 0..most_magnets {
-    if k < @count {
+    if u32(k) < @count {
       toward = @magnets[k] - at
       force += toward / slant_distance(toward).powi(3)
     }
@@ -62,7 +62,7 @@ fn Bob.calm_at(self, field: Field) -> MagnetId? {
   if not is_slow { return none }
   for k in 0..most_magnets {
     is_close = (field.magnets[k] - @at).length_squared() <= calm_distance * calm_distance
-    if k < field.count and is_close { return u32(k) }
+    if u32(k) < field.count and is_close { return u32(k) }
   }
 
   none

@@ -24,7 +24,7 @@ pub fn draw(edit pass: RenderPass, lens: Lens, field: Field) {
 fn magnet_glow(field: Field, at: Vec2) -> Rgb {
   var glow = rgb(0, 0, 0)
   for k in 0..most_magnets {
-    if k < field.count {
+    if u32(k) < field.count {
       glow += dyes.color_of(u32(k)) * exp((field.magnets[k] - at).length_squared() * -4)
     }
   }
@@ -44,7 +44,7 @@ data Puck { center: Vec2, color: Rgb }
 pub fn draw_magnets(edit pass: RenderPass, lens: Lens, field: Field) {
   var pucks = List<Puck>()
   for k in 0..most_magnets {
-    if k < field.count {
+    if u32(k) < field.count {
       pucks.push(Puck { center: lens.to_picture(field.magnets[k]), color: dyes.color_of(u32(k)) })
     }
   }
