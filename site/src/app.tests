@@ -29,3 +29,16 @@ test "the handkerchief is laid flat, and then draws in and folds" {
   expect seen_at(tab, -232.0, 232.0) == :dark
   expect seen_at(tab, 0.0, -50.0) != :dark
 }
+
+test "each magnet's own neighborhood is painted first, and the far corners last" {
+  set_time_limit(4m)
+  tab = open_page()
+  look_after(tab, 13s)
+  expect seen_at(tab, -232.0, 232.0) == :dark
+
+  look_after(tab, 8s)
+  expect seen_at(tab, 0.0, -60.0) == :coral
+  expect seen_at(tab, 52.0, 30.0) == :gold
+  expect seen_at(tab, -52.0, 30.0) == :teal
+  expect seen_at(tab, -232.0, 232.0) != :dark
+}

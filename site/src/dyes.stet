@@ -6,8 +6,8 @@ pub data Dye { name: Str, hex: u32 }
 
 pub const dyes: [Dye; most_magnets] = [
   Dye { name: "Coral", hex: 0xf2545b },
-  Dye { name: "Gold", hex: 0xffc857 },
-  Dye { name: "Teal", hex: 0x1fb5c4 },
+  Dye { name: "Gold", hex: 0xffd166 },
+  Dye { name: "Teal", hex: 0x16a9c2 },
   Dye { name: "Violet", hex: 0x7d5ce8 },
   Dye { name: "Mint", hex: 0xb5f2c2 },
   Dye { name: "Pink", hex: 0xff9fdc },

@@ -26,6 +26,7 @@ pub fn Handkerchief.swing_to(edit self, step: u32, field: Field) {
   if step <= @steps { return }
   owed = step - @steps
   @bobs.update((_, _, edit bob) => {
+    if bob.fate is :settled(_) { return }
     for _ in 0..owed { bob.swing(field) }
   })
 

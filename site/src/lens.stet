@@ -1,5 +1,5 @@
 // How places on the table become places in a picture, which are in pixels from its top left.
-import shading { Vec2 }
+import shading { Vec2, Vec4, vec4 }
 import ./square { Square }
 
 // The square in view takes this share of the picture's shorter side.
@@ -16,6 +16,11 @@ pub fn Lens.new(in_view: Square, size: Vec2) -> Lens {
 pub fn Lens.to_picture(self, at: Vec2) -> Vec2 { (at - @center) * @scale + @size / 2 }
 
 pub fn Lens.to_table(self, pixel: Vec2) -> Vec2 { @center + (pixel - @size / 2) / @scale }
+
+// A place in the picture, as a vertex shader has to give it.
+pub fn Lens.to_clip(self, pixel: Vec2) -> Vec4 {
+  vec4(pixel.x / @size.x * 2 - 1, 1 - pixel.y / @size.y * 2, 0.5, 1)
+}
 
 // In pixels, as a magnet is drawn.
 pub fn Lens.magnet_radius(self) -> F32 { @span * 0.02 + 3 }

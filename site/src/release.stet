@@ -16,12 +16,12 @@ pub fn Release.advance(edit self, seconds: F64) {
   if @held_for < hold_seconds {
     @held_for += seconds
   } else {
-    @clock = min(@clock + steps_per_second(@clock) * seconds, last_step)
+    @clock = min(@clock + F64(steps_per_second(F32(@clock))) * seconds, last_step)
   }
 }
 
 // The first folds are shown slowly, and the long wait for the last bobs is hurried.
-fn steps_per_second(clock: F64) -> F64 { min(22.0 + clock * 0.14, 200.0) }
+pub fn steps_per_second(clock: F32) -> F32 { min(24 + (clock / 38).powi(2), 130) }
 
 // How many steps the bobs have to have taken for this moment to be drawn.
 pub fn Release.steps_due(self) -> u32 { u32(@clock.ceil().to_int_clamped(0, 1_000_000)) }

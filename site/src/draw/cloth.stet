@@ -3,20 +3,18 @@
 // bright where it folds, and where neighbors have parted for good it frays into single specks.
 import graphics { Frame, Grid, RenderPass, Texture }
 import shading {
-  Rgb, Rgba, Vec2, abs, exp, fract, gray, mix, rgb, smoothstep, sqrt, transparent, vec2, vec4,
+  Rgb, Rgba, Vec2, abs, exp, fract, gray, mix, rgb, smoothstep, sqrt, transparent, vec2,
 }
 import ../dyes
 import ../fate { steps_to_settle }
 import ../lens { Lens }
 import ../pendulum { Bob, step_time }
 import ../release { Release }
-import ../square { bob_count, stitches_across }
+import ../square { stitches_across }
+import ./specks
 
 // A spot is a bell curve that's cut off at this many standard deviations.
 const reach: F32 = 2.6
-
-// The two triangles of a square.
-const corners = [vec2(-1, -1), vec2(1, -1), vec2(-1, 1), vec2(-1, 1), vec2(1, -1), vec2(1, 1)]
 
 // `across` and `down` are one standard deviation along each of its axes, in pixels.
 data Spot { center: Vec2, across: Vec2, down: Vec2 }
@@ -34,12 +32,11 @@ pub fn weave(edit frame: Frame, lens: Lens, bobs: Grid<Bob>, release: Release) -
   frame.render_to_texture(frame.width, frame.height, transparent, (edit pass) => {
     pass.draw(
       :triangles,
-      6 * bob_count,
+      specks.vertex_count,
       1,
       :sum,
       (vertex, _) => {
-        k = vertex / 6
-        (column, row) = (k % stitches_across, k / stitches_across % stitches_across)
+        (column, row) = specks.stitch_of(vertex)
         bob = bobs.at(column, row)
         if bob.fate is :settled(_) { return none }
         spot = spot_between(
@@ -48,10 +45,10 @@ pub fn weave(edit frame: Frame, lens: Lens, bobs: Grid<Bob>, release: Release) -
           stretch(bobs.at(column, row - 1), bob, bobs.at(column, row + 1)) * lens.scale,
           pitch,
         )
-        offset = corners[vertex % 6] * reach
-        clip = (spot.center + spot.across * offset.x + spot.down * offset.y) / lens.size * 2 - 1
+        offset = specks.corner_of(vertex) * reach
+        corner = spot.center + spot.across * offset.x + spot.down * offset.y
         peak = tint(bob, column, row).opaque() * (thread / (5.3 * spot.across.cross(spot.down)))
-        (vec4(clip.x, -clip.y, 0.5, 1), (offset, peak))
+        (lens.to_clip(corner), (offset, peak))
       },
       (_, (offset, peak), _) => peak * bell(offset),
     )

@@ -1,0 +1,114 @@
+// The map of resting places. When a bob settles, a drop of its magnet's dye flies back to where it
+// started, and paints that stitch.
+import gpu
+import graphics { Fragment, Frame, Grid, RenderPass, Sampler, Texture }
+import shading { Quad, Rgb, Rgba, Vec2, floor, rgb, saturate, smoothstep, transparent, vec2 }
+import ../dyes
+import ../fate { MagnetId }
+import ../lens { Lens }
+import ../pendulum { Bob, Field, step_time }
+import ../release { Release, steps_per_second }
+import ../square { Square, stitches_across }
+import ./specks
+
+const flight_seconds = 1.2
+
+// How far a settled bob's drop has flown. It lands at 1.0.
+fn flight(bob: Bob, clock: F32) -> F32 {
+  (clock - F32(bob.steps)) / (steps_per_second(F32(bob.steps)) * flight_seconds)
+}
+
+// The longer a bob took to settle, the deeper its shade.
+fn shade(magnet: MagnetId, bob: Bob, field: Field) -> Rgb {
+  dye = dyes.color_of(magnet)
+  lateness = smoothstep(2.4, 6.2, F32(bob.steps) * step_time * field.friction)
+  dye.mix(dye * dye * 0.2, lateness)
+}
+
+fn stitch_color(bob: Bob, clock: F32, field: Field) -> Rgba {
+  :settled(magnet) = bob.fate else return transparent
+  if flight(bob, clock) < 1 { transparent } else { shade(magnet, bob, field).opaque() }
+}
+
+// A texture with one pixel for each stitch, which is clear until it's painted.
+pub fn paint(edit frame: Frame, bobs: Grid<Bob>, release: Release, field: Field) -> Texture {
+  clock = F32(release.clock)
+  frame.render_to_texture(
+    stitches_across,
+    stitches_across,
+    transparent,
+    sampler: Sampler { repeats: false, most_mipmaps: 5 },
+    (edit pass) => pass.fill_with_alpha(:replace, pixel => {
+      stitch_color(bobs.at(pixel.column(), pixel.row()), clock, field)
+    }),
+  )
+}
+
+// Draws what `paint` made on its square of the table, inside a thin hem.
+pub fn draw(edit pass: RenderPass, lens: Lens, square: Square, painted: Texture) {
+  half = F32(square.width) * lens.scale / 2
+  pass.draw_quads(
+    gpu.Buffer.of([lens.to_picture(square.center.to_f32())]),
+    :premultiplied,
+    center => Quad.square(center, half + 3),
+    (pixel, center) => {
+      offset = pixel.position_2d() - center
+      outside = offset.max_abs_component() - half
+      dyed = stitched(pixel, painted, offset / half / 2 + 0.5, half * 2 / stitches_across)
+      hem = rgb(0.5, 0.52, 0.6).opaque() * saturate(1 - (outside - 1).abs())
+      dyed * saturate(0.5 - outside) + hem * 0.5
+    },
+  )
+}
+
+// From close by, each stitch is a sharp little cushion. `pitch` is its width in pixels.
+fn stitched(pixel: Fragment, painted: Texture, uv: Vec2, pitch: F32) -> Rgba {
+  corner = (uv * stitches_across).map(floor)
+  within = uv * stitches_across - corner - 0.5
+  roundness = (within * within).length()
+  cushion = (1 - smoothstep(0.1, 0.3, roundness) * 0.6) * (1.1 - (within.x + within.y) * 0.3)
+  sharp = painted.sample((corner + 0.5) / stitches_across)
+  pixel.sample(painted, uv)
+    .mix((sharp.rgb() * cushion).with_alpha(sharp.a), smoothstep(4.5, 9, pitch))
+}
+
+// Draws the drops of dye that are on their way back.
+pub fn draw_drops(
+  edit pass: RenderPass,
+  lens: Lens,
+  bobs: Grid<Bob>,
+  release: Release,
+  field: Field,
+) {
+  clock = F32(release.clock)
+  first_stitch = release.square.starting_point(0, 0).to_f32()
+  spacing = F32(release.square.spacing())
+  radius = max(lens.span / stitches_across * 0.75, 1)
+  pass.draw(
+    :triangles,
+    specks.vertex_count,
+    1,
+    :alpha,
+    (vertex, _) => {
+      (column, row) = specks.stitch_of(vertex)
+      bob = bobs.at(column, row)
+      :settled(magnet) = bob.fate else return none
+      left = 1 - flight(bob, clock)
+      if left <= 0 { return none }
+      home = lens.to_picture(first_stitch + vec2(F32(column), F32(row)) * spacing)
+      corner = specks.corner_of(vertex)
+      at = home + way_back(lens.to_picture(bob.at) - home, left, lens.span) + corner * radius
+      (
+        lens.to_clip(at),
+        (corner, shade(magnet, bob, field).mix(dyes.color_of(magnet) * 1.3, saturate(left * 3))),
+      )
+    },
+    (_, (corner, color), _) => color.with_alpha(smoothstep(1, 0.4, corner.length())),
+  )
+}
+
+// A drop's offset from its stitch, with the share `left` of its flight to go. It slows as it lands,
+// and one from a magnet that's far out of the picture starts from nearer, so that it can be seen.
+fn way_back(to_magnet: Vec2, left: F32, span: F32) -> Vec2 {
+  to_magnet * (min(1, span * 1.5 / max(to_magnet.length(), 1)) * left * left)
+}

@@ -1,0 +1,19 @@
+import ../fate { Fate }
+import ../pendulum { usual_friction }
+import ../presets { Preset }
+
+fn triangle() -> Field { Field(Preset.triangle.layout(), usual_friction) }
+
+test "long after a bob's last step, its stitch is painted just if it settled" (
+  fate: Fate,
+  steps: u16,
+) {
+  color = stitch_color(Bob { at: Vec2.zero(), fate, steps }, 99_999, triangle())
+  expect color.a == (if fate is :settled(_) { 1 } else { 0 })
+}
+
+test "a stitch stays clear until its drop has landed" {
+  bob = Bob { at: Vec2.zero(), fate: :settled(1), steps: 100 }
+  expect stitch_color(bob, 120, triangle()) == transparent
+  expect stitch_color(bob, 150, triangle()) == dyes.color_of(1).opaque()
+}
