@@ -1,13 +1,12 @@
-// The page. It finds a GPU, and draws the table on each frame.
+// The page. It finds a GPU, and on each frame it moves the lesson on and has the stage draw it.
 import browser
 import gpu
-import ./handkerchief { Handkerchief }
-import ./pendulum { Field, usual_friction }
-import ./presets { Preset }
-import ./release { Release }
-import ./square { whole_table }
-import ./stage
+import ./fate { Fate }
+import ./lesson { Lesson }
+import ./panel/panel { Panel }
+import ./stage { Stage }
 
+var lesson = Lesson()
 var screen: HTMLCanvasElement? = none
 var has_gpu: Bool? = none
 
@@ -27,28 +26,44 @@ task find_gpu {
 task play {
   run while @has_gpu == true and @screen is some(canvas)
 
-  field = Field(Preset.triangle.layout(), usual_friction)
-  var release = Release(whole_table), bobs = Handkerchief(whole_table)
+  var stage = Stage()
   var last_frame = await Window.next_frame()
   loop {
     now = await Window.next_frame()
 
     // A hidden tab gets no frames, so the gap is limited.
-    release.advance(min((now - last_frame) / 1000.0, 0.25))
+    @lesson.advance(min((now - last_frame) / 1000.0, 0.25))
     last_frame = now
-    bobs.swing_to(release.steps_due(), field)
-    stage.draw(canvas, field, release, bobs)
+    stage.catch_up(@lesson)
+    stage.draw(canvas, @lesson)
+    if not count_bobs.running and @lesson.latest.census.swinging > 0 {
+      count_bobs(@lesson.latest.id, stage.fates(@lesson.latest))
+    }
   }
 }
 
+// Reads every bob's fate back from the GPU, a few times a second.
+action count_bobs(release_id: Int, fates: gpu.Buffer<Fate>) {
+  skip if running
+
+  counted = await fates.read()
+  @lesson.record(release_id, counted)
+  await sleep(150ms)
+}
+
 view Page() {
-  <main>
-    <canvas
-      id="table"
-      role="img"
-      aria-label="Magnets on a table"
-      on.mount={@screen = element}
-    ></canvas>
-    if @has_gpu == false { <p>"This page needs a browser that has WebGPU."</p> }
+  <main class="dark">
+    <Panel lesson={edit @lesson}/>
+    <div class="scene">
+      <canvas
+        id="table"
+        role="img"
+        aria-label="A handkerchief of pendulums swings over magnets, and paints a map of where they settle."
+        on.mount={@screen = element}
+      ></canvas>
+      if @has_gpu == false {
+        <p class="no-gpu">"This page needs a browser that has WebGPU."</p>
+      }
+    </div>
   </main>
 }

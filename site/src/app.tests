@@ -1,5 +1,5 @@
-import test_tabs { open_tab }
-import ./looking { look_after, open_page, seen_at }
+import test_tabs { css, open_tab, wait }
+import ./looking { look_after, open_page, seen_at, tallies }
 
 with test_tabs
 
@@ -30,15 +30,37 @@ test "the handkerchief is laid flat, and then draws in and folds" {
   expect seen_at(tab, 0.0, -50.0) != :dark
 }
 
-test "each magnet's own neighborhood is painted first, and the far corners last" {
-  set_time_limit(4m)
+test "the map fills in from the magnets outward, and the tallies add up all along" {
+  set_time_limit(5m)
   tab = open_page()
-  look_after(tab, 13s)
+  expect tab.texts(css(".tallies li"))
+    == ["Swinging 102,400", "Coral 0", "Gold 0", "Teal 0", "Released 102,400"]
+  for _ in 0..12 {
+    wait(1s)
+    expect tallies(tab)[..4].sum() == 102_400
+  }
+
+  look_after(tab, 1s)
+  expect tallies(tab).all(count => count > 0) and tallies(tab)[..4].sum() == 102_400
   expect seen_at(tab, -232.0, 232.0) == :dark
 
-  look_after(tab, 8s)
+  look_after(tab, 12s)
   expect seen_at(tab, 0.0, -60.0) == :coral
   expect seen_at(tab, 52.0, 30.0) == :gold
   expect seen_at(tab, -52.0, 30.0) == :teal
   expect seen_at(tab, -232.0, 232.0) != :dark
+
+  // Gold and Teal are mirror images, so they share the bobs equally.
+  [swinging, coral, gold, teal, _] = tallies(tab) else panic("there should be five rows")
+  expect swinging == 0 and coral + gold + teal == 102_400
+  expect coral > 25_000 and gold > 25_000 and (gold - teal).abs() < 50
+}
+
+test "the picture comes back after the GPU is lost" {
+  set_time_limit(3m)
+  tab = open_page()
+  wait(2s)
+  tab.lose_gpu(missing_for: 1s)
+  look_after(tab, 3s)
+  expect seen_at(tab, 0.0, -100.0) == :coral
 }

@@ -45,3 +45,9 @@ fn shade_of(color: TestColor) -> Shade {
   if b * 2 > g * 3 { return :blue }
   :other(color)
 }
+
+// The figures in the list of tallies: those swinging, those at each magnet, and those released.
+pub fn tallies(tab: BrowserTab) -> List<Int> {
+  tab.texts(css(".tallies b"))
+    .map(text => text.replace(",", "").to_int() else panic("not a number"))
+}

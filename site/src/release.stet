@@ -1,30 +1,59 @@
 // One release of a square of bobs, as the CPU knows it. The GPU's handkerchief follows its clock.
-import ./square { Square }
+import ./census { Census }
+import ./fate { Fate }
+import ./square { Square, bob_count }
 
 // The cloth lies flat for a moment, so that it's seen before it's let go.
 const hold_seconds = 1.3
 
 // By this step even the least friction has all but stopped every bob.
-const last_step = 4500.0
+const last_step = 4500
 
-// `clock` counts steps of the pendulums, and runs on between them.
-pub type Release { pub readonly square: Square, pub readonly clock: F64 = 0.0, held_for: F64 = 0.0 }
+// How long a drop of dye takes to fly from a magnet to its stitch.
+pub const flight_seconds = 1.2
+const top_steps_per_second = 130.0
 
-pub fn Release.new(square: Square) -> Release { Release { square } }
+// In steps, with a little to spare.
+const longest_flight = flight_seconds * top_steps_per_second + 2.0
+
+// `clock` counts steps of the pendulums, and runs on between them until it reaches `end`.
+pub type Release {
+  pub readonly id: Int,
+  pub readonly square: Square,
+  pub readonly census: Census,
+  pub readonly clock: F64 = 0.0,
+  end: F64 = last_step + longest_flight,
+  held_for: F64 = 0.0,
+}
+  claim @census.released == bob_count
+
+pub fn Release.new(id: Int, square: Square) -> Release {
+  Release { id, square, census: Census.all_swinging(bob_count) }
+}
+
+// Counts the bobs. Once they've all settled, the clock only has to run until the last drop lands.
+pub fn Release.record(edit self, fates: [Fate]) {
+  require fates.size == bob_count
+
+  @census = Census.of(fates)
+  if @census.swinging == 0 { @end = min(@end, @clock + longest_flight) }
+}
+
+pub fn Release.is_over(self) -> Bool { @clock >= @end }
 
 pub fn Release.advance(edit self, seconds: F64) {
   if @held_for < hold_seconds {
     @held_for += seconds
   } else {
-    @clock = min(@clock + F64(steps_per_second(F32(@clock))) * seconds, last_step)
+    @clock = min(@clock + F64(steps_per_second(F32(@clock))) * seconds, @end)
   }
 }
 
 // The first folds are shown slowly, and the long wait for the last bobs is hurried.
-pub fn steps_per_second(clock: F32) -> F32 { min(24 + (clock / 38).powi(2), 130) }
+pub fn steps_per_second(clock: F32) -> F32 { min(24 + (clock / 38).powi(2), top_steps_per_second) }
 
 // How many steps the bobs have to have taken for this moment to be drawn.
-pub fn Release.steps_due(self) -> u32 { u32(@clock.ceil().to_int_clamped(0, 1_000_000)) }
+pub fn Release.steps_due(self) -> u32 { u32(@clock.ceil().to_int_clamped(0, last_step)) }
 
 // How far the cloth has faded in, from 0.0 to 1.0.
 pub fn Release.presence(self) -> F32 { F32(min(0.1 + @held_for * 2.0, 1.0)) }

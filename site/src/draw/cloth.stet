@@ -30,6 +30,7 @@ pub fn weave(edit frame: Frame, lens: Lens, bobs: Grid<Bob>, release: Release) -
   exposure = mix(1.4, 0.55, smoothstep(20, 120, F32(release.clock)))
   thread = pitch * pitch * release.presence() * exposure
   frame.render_to_texture(frame.width, frame.height, transparent, (edit pass) => {
+    if release.census.swinging == 0 { return }
     pass.draw(
       :triangles,
       specks.vertex_count,

@@ -7,11 +7,9 @@ import ../dyes
 import ../fate { MagnetId }
 import ../lens { Lens }
 import ../pendulum { Bob, Field, step_time }
-import ../release { Release, steps_per_second }
+import ../release { Release, flight_seconds, steps_per_second }
 import ../square { Square, stitches_across }
 import ./specks
-
-const flight_seconds = 1.2
 
 // How far a settled bob's drop has flown. It lands at 1.0.
 fn flight(bob: Bob, clock: F32) -> F32 {
@@ -80,6 +78,7 @@ pub fn draw_drops(
   release: Release,
   field: Field,
 ) {
+  if release.is_over() { return }
   clock = F32(release.clock)
   first_stitch = release.square.starting_point(0, 0).to_f32()
   spacing = F32(release.square.spacing())

@@ -1,0 +1,24 @@
+fn run_for(edit lesson: Lesson, seconds: Int) {
+  for _ in 0..seconds * 50 { lesson.advance(0.02) }
+}
+
+fn all_at_gold() -> List<Fate> { List.filled(102_400, Fate.settled(1)) }
+
+test "a late count of the last release isn't credited to the next" {
+  var lesson = Lesson()
+  first = lesson.latest.id
+  lesson.start_over()
+  lesson.record(first, all_at_gold())
+  expect lesson.latest.census.swinging == 102_400
+  lesson.record(lesson.latest.id, all_at_gold())
+  expect lesson.latest.census.tallies[1] == 102_400
+}
+
+test "nothing swings while the lesson is paused" {
+  var lesson = Lesson()
+  run_for(edit lesson, 3)
+  clock = lesson.latest.clock
+  lesson.is_paused = true
+  run_for(edit lesson, 3)
+  expect 0.0 < lesson.latest.clock and lesson.latest.clock == clock
+}

@@ -1,0 +1,6 @@
+.tallies { display: grid; gap: 0.2rem; margin: 0; padding: 0; list-style: none; }
+li { display: grid; grid-template-columns: 4.4rem 1fr 4.2rem; align-items: center; gap: 0.4rem; }
+b { grid-column: 3; color: var(--foreground); font-weight: 400; font-variant-numeric: tabular-nums; text-align: end; }
+.bar { height: 0.45rem; overflow: hidden; border-radius: 1rem; background: #ffffff12; }
+.bar i { display: block; height: 100%; background: currentColor; transition: width 150ms linear; }
+.total { margin-top: 0.2rem; padding-top: 0.35rem; border-top: 1px solid #ffffff30; }
