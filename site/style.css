@@ -1,5 +1,5 @@
 @import "stet/look";
-@palette { color: #6f86e8; buttons: ink }
+@palette { color: #6f86e8; gray: cool }
 
 :root { --font-size: 14px; --radius: 7px; color-scheme: dark; }
 html, body { height: 100%; margin: 0; background: #090c1a; }
@@ -11,8 +11,15 @@ aside p { margin: 0; }
 aside .row { --gap: 0.4rem; }
 h1 { margin: 0 0 0.5rem; font: italic 400 2rem/1.1 "Iowan Old Style", Palatino, Georgia, "Liberation Serif", serif; }
 
+h2 { margin: 0; color: var(--muted-foreground); font-size: 0.75rem; font-weight: 600; letter-spacing: 0.08em; text-transform: uppercase; }
+section { display: grid; gap: 0.55rem; }
+.segmented { display: flex; width: 100%; }
+.segmented button { flex: 1 1 auto; padding-inline: 0.3rem; }
+.slider { grid-template-columns: 4rem 1fr; align-items: center; font-weight: 400; }
+
 .scene { position: relative; overflow: hidden; }
 #table { display: block; width: 100%; height: 100%; touch-action: none; }
+#table.on-magnet { cursor: grab; }
 .no-gpu { position: absolute; inset: 45% 1rem auto; text-align: center; }
 
 @media (max-width: 720px) and (orientation: portrait) {

@@ -2,11 +2,13 @@
 import browser
 import gpu
 import ./fate { Fate }
+import ./hand { Hand }
 import ./lesson { Lesson }
 import ./panel/panel { Panel }
 import ./stage { Stage }
 
 var lesson = Lesson()
+var hand = Hand()
 var screen: HTMLCanvasElement? = none
 var has_gpu: Bool? = none
 
@@ -59,7 +61,13 @@ view Page() {
         id="table"
         role="img"
         aria-label="A handkerchief of pendulums swings over magnets, and paints a map of where they settle."
+        class.on-magnet={@hand.is_on_magnet(@lesson)}
         on.mount={@screen = element}
+        on.pointerdown={@hand.press(event, @lesson)}
+        on.pointermove={@hand.move(event, edit @lesson)}
+        on.pointerup={@hand.lift(event, edit @lesson)}
+        on.pointercancel={@hand.cancel(event, edit @lesson)}
+        on.pointerleave={@hand.leave()}
       ></canvas>
       if @has_gpu == false {
         <p class="no-gpu">"This page needs a browser that has WebGPU."</p>

@@ -1,5 +1,5 @@
 import test_tabs { css, open_tab, wait }
-import ./looking { look_after, open_page, seen_at, tallies }
+import ./looking { look_after, open_page, point_to, seen_at, tallies }
 
 with test_tabs
 
@@ -63,4 +63,26 @@ test "the picture comes back after the GPU is lost" {
   tab.lose_gpu(missing_for: 1s)
   look_after(tab, 3s)
   expect seen_at(tab, 0.0, -100.0) == :coral
+}
+
+test "a magnet can be dragged, and another added" {
+  set_time_limit(3m)
+  tab = open_page()
+  point_to(tab, 87.0, 50.0)
+  tab.pointer_down()
+  point_to(tab, 165.0, -165.0)
+  tab.pointer_up()
+  tab.click("Add a magnet")
+  look_after(tab, 1s)
+  expect seen_at(tab, 165.0, -165.0) == :gold and seen_at(tab, 87.0, 50.0) != :gold
+  expect seen_at(tab, 0.0, 0.0) == :violet
+}
+
+test "there's a tally for each magnet on the table" {
+  tab = open_tab("/")
+  tab.click("Star")
+  expect tab.texts(css(".tallies li"))[1..6]
+    == ["Coral 0", "Gold 0", "Teal 0", "Violet 0", "Mint 0"]
+  for _ in 0..3 { tab.click("Remove a magnet") }
+  expect tallies(tab) == [102_400, 0, 0, 102_400] and tab.is_disabled("Remove a magnet")
 }

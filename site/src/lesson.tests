@@ -22,3 +22,18 @@ test "nothing swings while the lesson is paused" {
   run_for(edit lesson, 3)
   expect 0.0 < lesson.latest.clock and lesson.latest.clock == clock
 }
+
+test "any change to the table starts the count again" {
+  var lesson = Lesson()
+  lesson.record(0, all_at_gold())
+  match each(0..5) {
+    0 => lesson.arrange(:row)
+    1 => lesson.add_magnet()
+    2 => lesson.remove_magnet()
+    3 => lesson.set_friction(25)
+    else => lesson.slide_magnet(0, Spot { x: 0, y: -150 })
+  }
+
+  expect lesson.field() != Lesson().field()
+  expect lesson.latest.id != 0 and lesson.latest.census.swinging == 102_400
+}

@@ -51,3 +51,8 @@ pub fn tallies(tab: BrowserTab) -> List<Int> {
   tab.texts(css(".tallies b"))
     .map(text => text.replace(",", "").to_int() else panic("not a number"))
 }
+
+pub fn point_to(tab: BrowserTab, x_mm: F64, y_mm: F64) {
+  (x, y) = pixel_of(tab, x_mm, y_mm)
+  tab.point_at(css("#table"), x, y)
+}

@@ -15,8 +15,11 @@ const magnet_depth: F32 = 0.3
 const calm_speed: F32 = 0.5
 const calm_distance: F32 = 0.25
 
+pub const least_friction = 10
+pub const most_friction = 30
+
 // The share of its speed that a bob loses in one unit of time, in hundredths.
-pub type Friction = Int where 10 <= it <= 30
+pub type Friction = Int where least_friction <= it <= most_friction
 pub const usual_friction: Friction = 17
 
 // All that acts on a bob. Only the first `count` magnets are on the table.

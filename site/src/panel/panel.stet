@@ -1,6 +1,7 @@
 // The words, figures and controls beside the table.
 import icons { Icon }
 import ../lesson { Lesson }
+import ./setup { Setup }
 import ./tallies { Tallies }
 
 pub view Panel(edit lesson: Lesson) {
@@ -23,5 +24,6 @@ pub view Panel(edit lesson: Lesson) {
       </button>
       <button on.click={@lesson.start_over()}><Icon name={icons.rotate_ccw}/>"Start over"</button>
     </div>
+    <Setup lesson={edit @lesson}/>
   </aside>
 }

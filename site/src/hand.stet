@@ -1,0 +1,72 @@
+// What the mouse and fingers do on the table.
+import shading { Vec2, vec2 }
+import extra/gestures { Pointers }
+import ./fate { MagnetId }
+import ./layout { Spot }
+import ./lens { Lens }
+import ./lesson { Lesson }
+import ./pendulum { mm_per_unit }
+import ./square { Point }
+
+// A finger can be this many pixels wide of a magnet, and still pick it up.
+const grab_slack = 8
+
+// `at` is in pixels from the top left of a canvas of this `size`.
+data Touch { at: Vec2, size: Vec2 }
+
+fn Touch.new(event: PointerEvent) -> Touch {
+  Touch { at: vec2(F32(event.x), F32(event.y)), size: vec2(F32(event.width), F32(event.height)) }
+}
+
+fn Touch.lens(self, lesson: Lesson) -> Lens { Lens(lesson.latest.square, @size) }
+
+fn Touch.on_table(self, lesson: Lesson) -> Point { @lens(lesson).to_table(@at).to_f64() }
+
+fn Touch.magnet(self, lesson: Lesson) -> MagnetId? {
+  (lens, field) = (@lens(lesson), lesson.field())
+  found = field.magnets[..lesson.layout.spots.size].find_where(magnet => {
+    (lens.to_picture(magnet) - @at).length() <= lens.magnet_radius() + grab_slack
+  })
+
+  MagnetId.of(try found)
+}
+
+pub type Hand { pointers: Pointers, grabbed: MagnetId? = none, hovering: Touch? = none }
+
+pub fn Hand.new() -> Hand { Hand { pointers: Pointers.new() } }
+
+pub fn Hand.press(edit self, event: PointerEvent, lesson: Lesson) {
+  if event.button != 0 { return }
+  @pointers.press(event)
+  if @pointers.count() == 1 { @grabbed = Touch(event).magnet(lesson) }
+}
+
+pub fn Hand.move(edit self, event: PointerEvent, edit lesson: Lesson) {
+  @hovering = Touch(event)
+  motion = @pointers.move(event) else return
+  if @grabbed is some(magnet) {
+    to = Touch(event).on_table(lesson) * mm_per_unit
+    if motion.pointer_count == 1 { lesson.slide_magnet(magnet, Spot.nearest(to.x, to.y)) }
+  }
+}
+
+pub fn Hand.lift(edit self, event: PointerEvent, edit lesson: Lesson) {
+  @pointers.lift(event)
+  @let_go(edit lesson)
+}
+
+pub fn Hand.cancel(edit self, event: PointerEvent, edit lesson: Lesson) {
+  @pointers.cancel(event)
+  @let_go(edit lesson)
+}
+
+fn Hand.let_go(edit self, edit lesson: Lesson) {
+  @grabbed = none
+  lesson.drop_magnet()
+}
+
+pub fn Hand.leave(edit self) { @hovering = none }
+
+pub fn Hand.is_on_magnet(self, lesson: Lesson) -> Bool {
+  @grabbed is not none or (@hovering is some(touch) and touch.magnet(lesson) is not none)
+}

@@ -1,0 +1,51 @@
+// The controls that set up the table.
+import icons { Icon }
+import ../fate { most_magnets }
+import ../layout { fewest_magnets }
+import ../lesson { Lesson }
+import ../pendulum { least_friction, most_friction }
+import ../presets { Preset }
+
+pub view Setup(edit lesson: Lesson) {
+  live layout = @lesson.layout
+  live count = @layout.spots.size
+
+  <section>
+    <div class="row">
+      <h2>"{@count} magnets"</h2>
+      <button
+        class="small icon ghost end"
+        aria-label="Remove a magnet"
+        disabled={@count == fewest_magnets}
+        on.click={@lesson.remove_magnet()}
+      >
+        <Icon name={icons.minus}/>
+      </button>
+      <button
+        class="small icon ghost"
+        aria-label="Add a magnet"
+        disabled={@count == most_magnets}
+        on.click={@lesson.add_magnet()}
+      >
+        <Icon name={icons.plus}/>
+      </button>
+    </div>
+    <div class="segmented" role="group" aria-label="Arrangement">
+      for preset in Preset.all {
+        <button aria-pressed={@layout == preset.layout()} on.click={@lesson.arrange(preset)}>
+          {preset.label}
+        </button>
+      }
+    </div>
+    <label class="slider">
+      "Friction"
+      <input
+        type="range"
+        min={least_friction}
+        max={most_friction}
+        value={@lesson.friction}
+        on.input={@lesson.set_friction(value)}
+      />
+    </label>
+  </section>
+}
