@@ -18,7 +18,7 @@ section { display: grid; gap: 0.55rem; }
 .slider { grid-template-columns: 4rem 1fr; align-items: center; font-weight: 400; }
 
 .scene { position: relative; overflow: hidden; }
-#table { display: block; width: 100%; height: 100%; touch-action: none; }
+#table { display: block; width: 100%; height: 100%; touch-action: none; cursor: crosshair; }
 #table.on-magnet { cursor: grab; }
 .no-gpu { position: absolute; inset: 45% 1rem auto; text-align: center; }
 

@@ -2,7 +2,7 @@
 import browser
 import gpu
 import ./fate { Fate }
-import ./hand { Hand }
+import ./hand { Hand, turn_wheel }
 import ./lesson { Lesson }
 import ./panel/panel { Panel }
 import ./stage { Stage }
@@ -37,7 +37,7 @@ task play {
     @lesson.advance(min((now - last_frame) / 1000.0, 0.25))
     last_frame = now
     stage.catch_up(@lesson)
-    stage.draw(canvas, @lesson)
+    stage.draw(canvas, @lesson, @hand.offered_square(@lesson))
     if not count_bobs.running and @lesson.latest.census.swinging > 0 {
       count_bobs(@lesson.latest.id, stage.fates(@lesson.latest))
     }
@@ -68,6 +68,7 @@ view Page() {
         on.pointerup={@hand.lift(event, edit @lesson)}
         on.pointercancel={@hand.cancel(event, edit @lesson)}
         on.pointerleave={@hand.leave()}
+        on.wheel.prevent={turn_wheel(event, edit @lesson)}
       ></canvas>
       if @has_gpu == false {
         <p class="no-gpu">"This page needs a browser that has WebGPU."</p>

@@ -86,3 +86,37 @@ test "there's a tally for each magnet on the table" {
   for _ in 0..3 { tab.click("Remove a magnet") }
   expect tallies(tab) == [102_400, 0, 0, 102_400] and tab.is_disabled("Remove a magnet")
 }
+
+test "a square that's released inside a painted area is blank until its own bobs settle" {
+  set_time_limit(8m)
+  tab = open_page()
+  look_after(tab, 17s)
+  expect seen_at(tab, -52.0, 50.0) == :teal
+  point_to(tab, -52.0, 50.0)
+  tab.pointer_down()
+  tab.pointer_up()
+  expect tab.texts(css("#scale"))
+    == ["It’s 6.0 cm wide. Neighbors start 188 µm apart, about the size of a grain of sand."]
+  expect tallies(tab) == [102_400, 0, 0, 0, 102_400]
+
+  // From here on, places are where they'd be in the picture if it showed the whole table.
+  tab.click("×8")
+  look_after(tab, 3s)
+  expect seen_at(tab, 220.0, 0.0) == :dark and seen_at(tab, 255.0, 0.0) == :teal
+  look_after(tab, 17s)
+  expect seen_at(tab, 220.0, 0.0) == :teal
+  expect tallies(tab) == [0, 0, 0, 102_400, 102_400]
+}
+
+test "the square that a click would release is outlined, and the wheel zooms" {
+  set_time_limit(3m)
+  tab = open_page()
+  point_to(tab, 190.0, 190.0)
+  look_after(tab, 5s)
+  expect seen_at(tab, 220.0, 190.0) == :pale and seen_at(tab, 190.0, 190.0) == :dark
+
+  tab.scroll_by(css("#table"), 0.0, -2000.0)
+  tab.scroll_by(css("#table"), 0.0, -2000.0)
+  tab.click("Release here")
+  expect tab.count(css(".levels button")) == 2
+}

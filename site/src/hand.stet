@@ -1,12 +1,12 @@
 // What the mouse and fingers do on the table.
 import shading { Vec2, vec2 }
-import extra/gestures { Pointers }
+import extra/gestures { Motion, Pointers }
 import ./fate { MagnetId }
 import ./layout { Spot }
 import ./lens { Lens }
 import ./lesson { Lesson }
 import ./pendulum { mm_per_unit }
-import ./square { Point }
+import ./square { Point, Square }
 
 // A finger can be this many pixels wide of a magnet, and still pick it up.
 const grab_slack = 8
@@ -18,7 +18,7 @@ fn Touch.new(event: PointerEvent) -> Touch {
   Touch { at: vec2(F32(event.x), F32(event.y)), size: vec2(F32(event.width), F32(event.height)) }
 }
 
-fn Touch.lens(self, lesson: Lesson) -> Lens { Lens(lesson.latest.square, @size) }
+fn Touch.lens(self, lesson: Lesson) -> Lens { Lens(lesson.camera.in_view, @size) }
 
 fn Touch.on_table(self, lesson: Lesson) -> Point { @lens(lesson).to_table(@at).to_f64() }
 
@@ -38,7 +38,7 @@ pub fn Hand.new() -> Hand { Hand { pointers: Pointers.new() } }
 pub fn Hand.press(edit self, event: PointerEvent, lesson: Lesson) {
   if event.button != 0 { return }
   @pointers.press(event)
-  if @pointers.count() == 1 { @grabbed = Touch(event).magnet(lesson) }
+  @grabbed = if @pointers.count() == 1 { Touch(event).magnet(lesson) } else { none }
 }
 
 pub fn Hand.move(edit self, event: PointerEvent, edit lesson: Lesson) {
@@ -46,12 +46,29 @@ pub fn Hand.move(edit self, event: PointerEvent, edit lesson: Lesson) {
   motion = @pointers.move(event) else return
   if @grabbed is some(magnet) {
     to = Touch(event).on_table(lesson) * mm_per_unit
-    if motion.pointer_count == 1 { lesson.slide_magnet(magnet, Spot.nearest(to.x, to.y)) }
+    lesson.slide_magnet(magnet, Spot.nearest(to.x, to.y))
+  } else {
+    drag_view(edit lesson, motion, Touch(event).size)
   }
 }
 
+pub fn turn_wheel(event: PointerEvent, edit lesson: Lesson) {
+  drag_view(edit lesson, gestures.wheel(event, always_zooms: true), Touch(event).size)
+}
+
+fn drag_view(edit lesson: Lesson, motion: Motion, size: Vec2) {
+  middle = Touch { at: vec2(F32(motion.x), F32(motion.y)), size }
+  shift = vec2(F32(motion.dx), F32(motion.dy)) / middle.lens(lesson).scale
+  lesson.drag_view(shift.to_f64(), middle.on_table(lesson), motion.scale)
+}
+
 pub fn Hand.lift(edit self, event: PointerEvent, edit lesson: Lesson) {
-  @pointers.lift(event)
+  is_tap = @pointers.lift(event)
+  if is_tap and @grabbed is none {
+    lesson.release(lesson.square_at(Touch(event).on_table(lesson)))
+  }
+
+  @hovering = none
   @let_go(edit lesson)
 }
 
@@ -69,4 +86,10 @@ pub fn Hand.leave(edit self) { @hovering = none }
 
 pub fn Hand.is_on_magnet(self, lesson: Lesson) -> Bool {
   @grabbed is not none or (@hovering is some(touch) and touch.magnet(lesson) is not none)
+}
+
+// The square that a click would release now, if it would release one.
+pub fn Hand.offered_square(self, lesson: Lesson) -> Square? {
+  if @pointers.count() > 0 or @is_on_magnet(lesson) { return none }
+  lesson.square_at((try @hovering).on_table(lesson))
 }

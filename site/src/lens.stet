@@ -24,3 +24,5 @@ pub fn Lens.to_clip(self, pixel: Vec2) -> Vec4 {
 
 // In pixels, as a magnet is drawn.
 pub fn Lens.magnet_radius(self) -> F32 { @span * 0.02 + 3 }
+
+pub fn Lens.line_width(self) -> F32 { max(@span / 400, 1.5) }

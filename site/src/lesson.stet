@@ -1,28 +1,51 @@
 // All that the CPU knows: the table as it's set up, and what has been released over it. The page
 // changes a Lesson, and the GPU's stage follows it.
+import ./camera { Camera }
 import ./fate { Fate, MagnetId }
 import ./layout { Layout, Spot }
 import ./pendulum { Field, Friction, usual_friction }
 import ./presets { Preset }
 import ./release { Release }
-import ./square { whole_table }
+import ./square { Point, Square, whole_table }
 
+// A click releases a square that's this many times narrower than the view.
+const dive_factor = 8.0
+
+// The camera follows the latest release until it's sent somewhere else, or is moved by hand.
+type Aim = following | visiting(Square) | free
+
+// `earlier` has the wider releases that the latest lies in, with the widest first.
 pub type Lesson {
   pub readonly layout: Layout,
   pub readonly friction: Friction = usual_friction,
   pub readonly latest: Release,
+  earlier: List<Release> = [],
+  pub readonly camera: Camera,
+  aim: Aim = :following,
   pub is_paused: Bool = false,
   is_sliding_magnet: Bool = false,
 }
 
 pub fn Lesson.new() -> Lesson {
-  Lesson { layout: Preset.triangle.layout(), latest: Release(0, whole_table) }
+  Lesson { layout: Preset.triangle.layout(), latest: Release(0, whole_table), camera: Camera() }
 }
 
 pub fn Lesson.field(self) -> Field { Field(@layout, @friction) }
 
+pub fn Lesson.releases(self) -> List<Release> { @earlier + [@latest] }
+
+// Earlier releases swing on unseen, so that their maps are finished too.
 pub fn Lesson.advance(edit self, seconds: F64) {
-  if not @is_paused and not @is_sliding_magnet { @latest.advance(seconds) }
+  if @is_sliding_magnet { return }
+  match @aim {
+    :following => @camera.glide(@latest.square, seconds)
+    :visiting(goal) => @camera.glide(goal, seconds)
+    :free => {}
+  }
+
+  if @is_paused { return }
+  @latest.advance(seconds)
+  for edit wider in @earlier { wider.advance(seconds) }
 }
 
 // Takes in the fates that were read back from the GPU. They arrive late, so they may be those of a
@@ -31,10 +54,35 @@ pub fn Lesson.record(edit self, release_id: Int, fates: [Fate]) {
   if release_id == @latest.id { @latest.record(fates) }
 }
 
-// Wipes the map, and lays a handkerchief over the whole table.
-pub fn Lesson.start_over(edit self) {
-  @latest = Release(@latest.id + 1, whole_table)
-  @is_paused = false
+// ## Releasing
+
+// Lays down a fresh handkerchief, and keeps the maps that surround it.
+pub fn Lesson.release(edit self, wanted: Square) {
+  fitted = wanted.fitted()
+  fresh = if fitted.magnification() < 1.5 { whole_table } else { fitted }
+  @earlier = @releases().filter(wider => {
+    wider.square.width >= fresh.width * 1.5 and wider.square.contains(fresh.center)
+  })
+
+  @latest = Release(@latest.id + 1, fresh)
+  (@aim, @is_paused) = (:following, false)
+}
+
+// Wipes every map, and lays a handkerchief over the whole table.
+pub fn Lesson.start_over(edit self) { @release(whole_table) }
+
+// The square that a click at this point would release.
+pub fn Lesson.square_at(self, point: Point) -> Square {
+  Square { center: point, width: @camera.in_view.width / dive_factor }.fitted()
+}
+
+// ## Looking around
+
+pub fn Lesson.visit(edit self, goal: Square) { @aim = :visiting(goal) }
+
+pub fn Lesson.drag_view(edit self, shift: Point, around: Point, scale: F64) {
+  @camera.drag(shift, around, scale)
+  @aim = :free
 }
 
 // ## Setting up the table

@@ -1,3 +1,5 @@
+import shading { vec2 }
+
 fn run_for(edit lesson: Lesson, seconds: Int) {
   for _ in 0..seconds * 50 { lesson.advance(0.02) }
 }
@@ -36,4 +38,24 @@ test "any change to the table starts the count again" {
 
   expect lesson.field() != Lesson().field()
   expect lesson.latest.id != 0 and lesson.latest.census.swinging == 102_400
+}
+
+fn patch(x: F32, width: F64) -> Square { Square { center: vec2(x, 0).to_f64(), width } }
+
+test "a fresh square keeps just the maps that surround it" {
+  var lesson = Lesson()
+  for fresh in [patch(1, 0.6), patch(1.1, 0.1), patch(1.1, 0.01), patch(1.25, 0.02)] {
+    lesson.release(fresh)
+  }
+
+  expect lesson.releases().map(one => one.square.width) == [4.8, 0.6, 0.02]
+  lesson.add_magnet()
+  expect lesson.releases().map(one => one.square) == [whole_table]
+}
+
+test "an earlier release swings on" {
+  var lesson = Lesson()
+  lesson.release(patch(1, 0.6))
+  run_for(edit lesson, 3)
+  expect lesson.earlier[0].clock > 0.0
 }

@@ -4,7 +4,7 @@ import ./fate { Fate }
 import ./square { Square, bob_count }
 
 // The cloth lies flat for a moment, so that it's seen before it's let go.
-const hold_seconds = 1.3
+const hold_seconds = 1.6
 
 // By this step even the least friction has all but stopped every bob.
 const last_step = 4500

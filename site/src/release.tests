@@ -7,7 +7,7 @@ test "a release is held still at first, then swings, and at last stops" {
   run_for(edit release, 1)
   expect release.steps_due() == 0
   run_for(edit release, 1)
-  expect 10 < release.steps_due() < 20
+  expect 8 < release.steps_due() < 12
   run_for(edit release, 60)
   expect release.steps_due() == 4500 and release.is_over()
 }

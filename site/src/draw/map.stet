@@ -8,8 +8,9 @@ import ../fate { MagnetId }
 import ../lens { Lens }
 import ../pendulum { Bob, Field, step_time }
 import ../release { Release, flight_seconds, steps_per_second }
-import ../square { Square, stitches_across }
+import ../square { Square, stitches_across, whole_table }
 import ./specks
+import ./tabletop { felt }
 
 // How far a settled bob's drop has flown. It lands at 1.0.
 fn flight(bob: Bob, clock: F32) -> F32 {
@@ -45,6 +46,10 @@ pub fn paint(edit frame: Frame, bobs: Grid<Bob>, release: Release, field: Field)
 // Draws what `paint` made on its square of the table, inside a thin hem.
 pub fn draw(edit pass: RenderPass, lens: Lens, square: Square, painted: Texture) {
   half = F32(square.width) * lens.scale / 2
+
+  // An inner square has a blank backing, or an earlier map would show through its unpainted
+  // stitches.
+  backing = if square == whole_table { transparent } else { (felt * 1.3).opaque() }
   pass.draw_quads(
     gpu.Buffer.of([lens.to_picture(square.center.to_f32())]),
     :premultiplied,
@@ -54,7 +59,7 @@ pub fn draw(edit pass: RenderPass, lens: Lens, square: Square, painted: Texture)
       outside = offset.max_abs_component() - half
       dyed = stitched(pixel, painted, offset / half / 2 + 0.5, half * 2 / stitches_across)
       hem = rgb(0.5, 0.52, 0.6).opaque() * saturate(1 - (outside - 1).abs())
-      dyed * saturate(0.5 - outside) + hem * 0.5
+      (dyed + backing * (1 - dyed.a)) * saturate(0.5 - outside) + hem * 0.5
     },
   )
 }

@@ -2,6 +2,7 @@
 import icons { Icon }
 import ../lesson { Lesson }
 import ./setup { Setup }
+import ./squares { Squares }
 import ./tallies { Tallies }
 
 pub view Panel(edit lesson: Lesson) {
@@ -15,15 +16,19 @@ pub view Panel(edit lesson: Lesson) {
     </header>
     <Tallies census={@lesson.latest.census} magnet_count={@lesson.layout.spots.size}/>
     <div class="row">
-      <button on.click={@lesson.is_paused = not @lesson.is_paused}>
-        if @lesson.is_paused {
-          <Icon name={icons.play}/>"Resume"
-        } else {
-          <Icon name={icons.pause}/>"Pause"
-        }
+      <button class="primary" on.click={@lesson.release(@lesson.camera.in_view)}>
+        "Release here"
       </button>
-      <button on.click={@lesson.start_over()}><Icon name={icons.rotate_ccw}/>"Start over"</button>
+      <button on.click={@lesson.start_over()}>"Start over"</button>
+      <button
+        class="icon"
+        aria-label={if @lesson.is_paused { "Resume" } else { "Pause" }}
+        on.click={@lesson.is_paused = not @lesson.is_paused}
+      >
+        <Icon name={if @lesson.is_paused { icons.play } else { icons.pause }}/>
+      </button>
     </div>
+    <Squares lesson={edit @lesson}/>
     <Setup lesson={edit @lesson}/>
   </aside>
 }
