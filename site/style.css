@@ -15,11 +15,15 @@ h2 { margin: 0; color: var(--muted-foreground); font-size: 0.75rem; font-weight:
 section { display: grid; gap: 0.55rem; }
 .segmented { display: flex; width: 100%; }
 .segmented button { flex: 1 1 auto; padding-inline: 0.3rem; }
-.slider { grid-template-columns: 4rem 1fr; align-items: center; font-weight: 400; }
+.slider { display: flex; gap: 0.8rem; align-items: center; font-weight: 400; }
 
 .scene { position: relative; overflow: hidden; }
 #table { display: block; width: 100%; height: 100%; touch-action: none; cursor: crosshair; }
 #table.on-magnet { cursor: grab; }
+figure { position: absolute; right: 0.8rem; bottom: 0.8rem; width: 32vmin; margin: 0; overflow: hidden; border: 1px solid #ffffff40; border-radius: 10px; background: #0d1122; box-shadow: 0 4px 30px #000a; pointer-events: none; }
+figure.absent { visibility: hidden; }
+figcaption { margin: 0; padding: 0.3rem; color: var(--foreground); font-size: 0.8rem; font-variant-numeric: tabular-nums; line-height: 1.25; text-align: center; }
+#inset { display: block; width: 100%; height: 32vmin; }
 .no-gpu { position: absolute; inset: 45% 1rem auto; text-align: center; }
 
 @media (max-width: 720px) and (orientation: portrait) {

@@ -1,8 +1,10 @@
 // The page. It finds a GPU, and on each frame it moves the lesson on and has the stage draw it.
 import browser
 import gpu
+import ./draw/pictures
 import ./fate { Fate }
 import ./hand { Hand, turn_wheel }
+import ./lengths
 import ./lesson { Lesson }
 import ./panel/panel { Panel }
 import ./stage { Stage }
@@ -10,7 +12,10 @@ import ./stage { Stage }
 var lesson = Lesson()
 var hand = Hand()
 var screen: HTMLCanvasElement? = none
+var inset_screen: HTMLCanvasElement? = none
 var has_gpu: Bool? = none
+
+live inset = pictures.inset_for(@lesson)
 
 // A browser may take its GPU away, as after a long sleep, and then have none for a while.
 task find_gpu {
@@ -26,7 +31,7 @@ task find_gpu {
 }
 
 task play {
-  run while @has_gpu == true and @screen is some(canvas)
+  run while @has_gpu == true and @screen is some(canvas) and @inset_screen is some(inset_canvas)
 
   var stage = Stage()
   var last_frame = await Window.next_frame()
@@ -37,9 +42,10 @@ task play {
     @lesson.advance(min((now - last_frame) / 1000.0, 0.25))
     last_frame = now
     stage.catch_up(@lesson)
-    stage.draw(canvas, @lesson, @hand.offered_square(@lesson))
-    if not count_bobs.running and @lesson.latest.census.swinging > 0 {
-      count_bobs(@lesson.latest.id, stage.fates(@lesson.latest))
+    pictures.draw_table(canvas, stage, @lesson, @hand)
+    pictures.draw_inset(inset_canvas, stage, @lesson)
+    if not count_bobs.running and stage.new_fates(@lesson.latest) is some(fates) {
+      count_bobs(@lesson.latest.id, fates)
     }
   }
 }
@@ -70,6 +76,19 @@ view Page() {
         on.pointerleave={@hand.leave()}
         on.wheel.prevent={turn_wheel(event, edit @lesson)}
       ></canvas>
+      <figure class.absent={@inset is none}>
+        <canvas
+          id="inset"
+          role="img"
+          aria-labelledby="caption"
+          on.mount={@inset_screen = element}
+        ></canvas>
+        <figcaption id="caption">
+          if @inset is some(inset) {
+            "{inset.caption}, {lengths.describe(inset.in_view(@lesson).width)} across"
+          }
+        </figcaption>
+      </figure>
       if @has_gpu == false {
         <p class="no-gpu">"This page needs a browser that has WebGPU."</p>
       }

@@ -120,3 +120,21 @@ test "the square that a click would release is outlined, and the wheel zooms" {
   tab.click("Release here")
   expect tab.count(css(".levels button")) == 2
 }
+
+test "the view pulls back to follow a small square, while the inset rides along with it" {
+  set_time_limit(4m)
+  tab = open_page()
+  expect not tab.is_visible(css("#caption"))
+  point_to(tab, 0.0, 180.0)
+  tab.pointer_down()
+  tab.pointer_up()
+  look_after(tab, 1500ms)
+  expect tab.texts(css("#caption")) == ["The whole table, 48 cm across"]
+  expect seen_at(tab, 87.0, 50.0, canvas: "#inset") == :gold
+
+  look_after(tab, 2500ms)
+  expect tab.has_text(css("#caption"), "Riding along")
+  expect seen_at(tab, 0.0, -100.0) == :coral
+  expect seen_at(tab, 0.0, 0.0, canvas: "#inset") != :dark
+  expect seen_at(tab, 250.0, 250.0, canvas: "#inset") == :dark
+}

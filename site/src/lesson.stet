@@ -14,7 +14,8 @@ const dive_factor = 8.0
 // The camera follows the latest release until it's sent somewhere else, or is moved by hand.
 type Aim = following | visiting(Square) | free
 
-// `earlier` has the wider releases that the latest lies in, with the widest first.
+// `earlier` has the wider releases that the latest lies in, with the widest first, and
+// `backdrop_light` is how brightly their maps are shown.
 pub type Lesson {
   pub readonly layout: Layout,
   pub readonly friction: Friction = usual_friction,
@@ -22,6 +23,7 @@ pub type Lesson {
   earlier: List<Release> = [],
   pub readonly camera: Camera,
   aim: Aim = :following,
+  pub readonly backdrop_light: F32 = 1,
   pub is_paused: Bool = false,
   is_sliding_magnet: Bool = false,
 }
@@ -37,15 +39,30 @@ pub fn Lesson.releases(self) -> List<Release> { @earlier + [@latest] }
 // Earlier releases swing on unseen, so that their maps are finished too.
 pub fn Lesson.advance(edit self, seconds: F64) {
   if @is_sliding_magnet { return }
-  match @aim {
-    :following => @camera.glide(@latest.square, seconds)
-    :visiting(goal) => @camera.glide(goal, seconds)
-    :free => {}
-  }
+  if @camera_goal() is some(goal) { @camera.glide(goal, seconds) }
+  @backdrop_light += (@wanted_backdrop_light() - @backdrop_light) * F32(min(seconds * 3.0, 1.0))
 
   if @is_paused { return }
-  @latest.advance(seconds)
-  for edit wider in @earlier { wider.advance(seconds) }
+  field = @field()
+  @latest.advance(seconds, field)
+  for edit wider in @earlier { wider.advance(seconds, field) }
+}
+
+// Whether the camera has pulled back from a small square, to watch its cloth cross the table.
+pub fn Lesson.is_chasing(self) -> Bool {
+  @aim == :following and @latest.square != whole_table and @latest.is_traveling(@field())
+}
+
+fn Lesson.camera_goal(self) -> Square? {
+  match @aim {
+    :following => if @is_chasing() { whole_table } else { @latest.square }
+    :visiting(goal) => goal
+    :free => none
+  }
+}
+
+fn Lesson.wanted_backdrop_light(self) -> F32 {
+  if @aim != :following { 1 } else if @is_chasing() { 0.025 } else { 0.16 }
 }
 
 // Takes in the fates that were read back from the GPU. They arrive late, so they may be those of a
@@ -64,6 +81,8 @@ pub fn Lesson.release(edit self, wanted: Square) {
     wider.square.width >= fresh.width * 1.5 and wider.square.contains(fresh.center)
   })
 
+  // The map that was being looked at joins the backdrop, and fades from its full brightness.
+  if not @is_chasing() { @backdrop_light = 1 }
   @latest = Release(@latest.id + 1, fresh)
   (@aim, @is_paused) = (:following, false)
 }

@@ -80,3 +80,6 @@ pub fn Bob.swing(edit self, field: Field) {
   @fate = @fate.after(@calm_at(field))
   @steps = @steps +% 1
 }
+
+// Where it was a part of a step ago, which lets slow motion be drawn smoothly.
+pub fn Bob.was_at(self, steps_ago: F32) -> Vec2 { @at - @velocity * (steps_ago * step_time) }

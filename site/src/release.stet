@@ -1,6 +1,9 @@
 // One release of a square of bobs, as the CPU knows it. The GPU's handkerchief follows its clock.
+import shading { smoothstep }
 import ./census { Census }
 import ./fate { Fate }
+import ./pendulum { Field, step_time }
+import ./scouts { Scouts }
 import ./square { Square, bob_count }
 
 // The cloth lies flat for a moment, so that it's seen before it's let go.
@@ -24,11 +27,19 @@ pub type Release {
   pub readonly clock: F64 = 0.0,
   end: F64 = last_step + longest_flight,
   held_for: F64 = 0.0,
+  scouts: Scouts,
+  close_up_width: F64,
 }
   claim @census.released == bob_count
 
 pub fn Release.new(id: Int, square: Square) -> Release {
-  Release { id, square, census: Census.all_swinging(bob_count) }
+  Release {
+    id,
+    square,
+    census: Census.all_swinging(bob_count),
+    scouts: Scouts(square),
+    close_up_width: square.width,
+  }
 }
 
 // Counts the bobs. Once they've all settled, the clock only has to run until the last drop lands.
@@ -41,12 +52,21 @@ pub fn Release.record(edit self, fates: [Fate]) {
 
 pub fn Release.is_over(self) -> Bool { @clock >= @end }
 
-pub fn Release.advance(edit self, seconds: F64) {
+pub fn Release.advance(edit self, seconds: F64, field: Field) {
   if @held_for < hold_seconds {
     @held_for += seconds
   } else {
-    @clock = min(@clock + F64(steps_per_second(F32(@clock))) * seconds, @end)
+    @clock = min(@clock + @pace() * seconds, @end)
+    @scouts.swing_to(@steps_due(), field)
   }
+
+  // The close-up widens as fast as the cloth does, but narrows slowly, so that it doesn't throb.
+  @close_up_width = max(@extent().width, @close_up_width * (-seconds * 0.7).exp())
+}
+
+// A tiny square would leave the picture in one step, so its clock starts very slowly.
+fn Release.pace(self) -> F64 {
+  min(F64(steps_per_second(F32(@clock))), 1.5 * @clock + 15.0 * @square.width.sqrt())
 }
 
 // The first folds are shown slowly, and the long wait for the last bobs is hurried.
@@ -57,3 +77,24 @@ pub fn Release.steps_due(self) -> u32 { u32(@clock.ceil().to_int_clamped(0, last
 
 // How far the cloth has faded in, from 0.0 to 1.0.
 pub fn Release.presence(self) -> F32 { F32(min(0.1 + @held_for * 2.0, 1.0)) }
+
+// How far the bobs are ahead of the clock, which is less than a step until they stop for good.
+pub fn Release.steps_ahead(self) -> F32 { F32(max(F64(@steps_due()) - @clock, 0.0)) }
+
+// Whether the cloth is out on its wide swings, between being let go and starting to settle.
+pub fn Release.is_traveling(self, field: Field) -> Bool {
+  energy_spent = F32(@clock) * step_time * field.friction
+  @clock > 0.0 and energy_spent < 2.7 and @census.settled_share() < 0.01
+}
+
+// Roughly where the cloth is.
+pub fn Release.extent(self) -> Square { @scouts.extent(@steps_ahead()) }
+
+// A view that rides along with the cloth, and comes to rest once that has spread over the table.
+pub fn Release.close_up(self) -> Square {
+  spread = F64(smoothstep(1.2, 3.2, F32(@close_up_width)))
+  Square {
+    center: @extent().center * (1.0 - spread),
+    width: @close_up_width * (1.0 + spread * 0.15),
+  }
+}

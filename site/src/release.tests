@@ -1,5 +1,11 @@
+import vectors { vec2 }
+import ./pendulum { Bob, usual_friction }
+import ./presets { Preset }
+
+fn triangle() -> Field { Field(Preset.triangle.layout(), usual_friction) }
+
 fn run_for(edit release: Release, seconds: Int) {
-  for _ in 0..seconds * 50 { release.advance(0.02) }
+  for _ in 0..seconds * 50 { release.advance(0.02, triangle()) }
 }
 
 test "a release is held still at first, then swings, and at last stops" {
@@ -20,4 +26,14 @@ test "a release is over soon after its last bob settles" {
   expect not release.is_over()
   run_for(edit release, 1)
   expect release.is_over()
+}
+
+test "the close-up stays tight on a tiny square as it crosses the table" {
+  var release = Release(0, Square { center: vec2(1.5, -2.0), width: 0.002 })
+  run_for(edit release, 7)
+  var middle = Bob { at: release.square.center.to_f32() }
+  for _ in 0..release.steps_due() { middle.swing(triangle()) }
+  expect (middle.at.to_f64() - release.square.center).length() > 1.0
+  expect release.close_up().contains(middle.was_at(release.steps_ahead()).to_f64())
+  expect release.close_up().width < 0.05
 }

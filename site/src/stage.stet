@@ -1,26 +1,18 @@
-// What the GPU holds, and how it's put together into a picture. It all follows from the Lesson, so
-// if the GPU is lost, a new stage swings the same bobs again and catches up.
-import browser
+// The bobs that the GPU holds. They all follow from the Lesson, so if the GPU is lost, a new stage
+// swings the same bobs again and catches up.
 import gpu
-import graphics { Frame }
-import shading { vec2 }
-import ./draw/cloth
-import ./draw/map
-import ./draw/marks
-import ./draw/tabletop
+import graphics { Grid }
 import ./fate { Fate }
 import ./handkerchief { Handkerchief }
-import ./lens { Lens }
 import ./lesson { Lesson }
-import ./pendulum { Field }
+import ./pendulum { Bob, Field }
 import ./release { Release }
-import ./square { Square }
 
 // A browser gives up on a GPU that's kept busy for too long at once.
 const most_steps_a_frame = 200
 
 // There's one handkerchief for each release, by its id.
-pub type Stage { handkerchiefs: Map<Int, Handkerchief> }
+pub type Stage { handkerchiefs: Map<Int, Handkerchief>, last_counted: (Int, u32)? = none }
 
 pub fn Stage.new() -> Stage { Stage { handkerchiefs: Map() } }
 
@@ -44,25 +36,12 @@ fn Stage.handkerchief(self, release: Release) -> read Handkerchief {
   @handkerchiefs.get(release.id) else panic("the stage hasn't caught up with this release")
 }
 
-pub fn Stage.fates(self, release: Release) -> gpu.Buffer<Fate> { @handkerchief(release).fates() }
+pub fn Stage.bobs(self, release: Release) -> read Grid<Bob> { @handkerchief(release).bobs }
 
-pub fn Stage.draw(self, canvas: HTMLCanvasElement, lesson: Lesson, offered: Square?) {
-  graphics.resize_to_display(canvas, most_pixels: 2_500_000)
-  var frame = Frame.new(canvas)
-  (field, latest) = (lesson.field(), lesson.latest)
-  lens = Lens(lesson.camera.in_view, vec2(F32(frame.width), F32(frame.height)))
-  bobs = @handkerchief(latest).bobs
-  maps = lesson.releases().map(release => {
-    (release.square, map.paint(edit frame, @handkerchief(release).bobs, release, field))
-  })
-
-  woven = cloth.weave(edit frame, lens, bobs, latest)
-  frame.render_to_screen(tabletop.felt, (edit pass) => {
-    tabletop.draw(edit pass, lens, field)
-    for (area, painted) in maps { map.draw(edit pass, lens, area, painted) }
-    cloth.draw(edit pass, woven)
-    map.draw_drops(edit pass, lens, bobs, latest, field)
-    tabletop.draw_magnets(edit pass, lens, field)
-    if offered is some(area) { marks.draw_frame(edit pass, lens, area) }
-  })
+// The fates to count, or none if no bob has moved since they were last asked for.
+pub fn Stage.new_fates(edit self, release: Release) -> gpu.Buffer<Fate>? {
+  moment = (release.id, @handkerchief(release).steps)
+  if release.census.swinging == 0 or @last_counted == some(moment) { return none }
+  @last_counted = moment
+  @handkerchief(release).fates()
 }

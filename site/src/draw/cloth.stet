@@ -8,7 +8,7 @@ import shading {
 import ../dyes
 import ../fate { steps_to_settle }
 import ../lens { Lens }
-import ../pendulum { Bob, step_time }
+import ../pendulum { Bob }
 import ../release { Release }
 import ../square { stitches_across }
 import ./specks
@@ -22,8 +22,7 @@ data Spot { center: Vec2, across: Vec2, down: Vec2 }
 // The alpha of each pixel is how many layers of cloth lie there, and the rest is their summed
 // color.
 pub fn weave(edit frame: Frame, lens: Lens, bobs: Grid<Bob>, release: Release) -> Texture {
-  // The bobs are a part of a step ahead of the clock, so they're drawn that far back.
-  ahead = F32(F64(release.steps_due()) - release.clock) * step_time
+  ahead = release.steps_ahead()
   pitch = max(lens.span / stitches_across, F32(release.square.spacing()) * lens.scale)
 
   // The cloth is dimmed as it bunches up, or its folds would be lost in the glare.
@@ -41,7 +40,7 @@ pub fn weave(edit frame: Frame, lens: Lens, bobs: Grid<Bob>, release: Release) -
         bob = bobs.at(column, row)
         if bob.fate is :settled(_) { return none }
         spot = spot_between(
-          lens.to_picture(bob.at - bob.velocity * ahead),
+          lens.to_picture(bob.was_at(ahead)),
           stretch(bobs.at(column - 1, row), bob, bobs.at(column + 1, row)) * lens.scale,
           stretch(bobs.at(column, row - 1), bob, bobs.at(column, row + 1)) * lens.scale,
           pitch,

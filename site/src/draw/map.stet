@@ -44,12 +44,15 @@ pub fn paint(edit frame: Frame, bobs: Grid<Bob>, release: Release, field: Field)
 }
 
 // Draws what `paint` made on its square of the table, inside a thin hem.
-pub fn draw(edit pass: RenderPass, lens: Lens, square: Square, painted: Texture) {
+pub fn draw(edit pass: RenderPass, lens: Lens, square: Square, painted: Texture, light: F32) {
   half = F32(square.width) * lens.scale / 2
 
   // An inner square has a blank backing, or an earlier map would show through its unpainted
   // stitches.
   backing = if square == whole_table { transparent } else { (felt * 1.3).opaque() }
+
+  // A dimmed map leans toward blue, since a dim yellow would look like mud.
+  dusk = rgb(light.pow(1.2), light.pow(1.1), light.pow(0.8)).with_alpha(light)
   pass.draw_quads(
     gpu.Buffer.of([lens.to_picture(square.center.to_f32())]),
     :premultiplied,
@@ -57,7 +60,7 @@ pub fn draw(edit pass: RenderPass, lens: Lens, square: Square, painted: Texture)
     (pixel, center) => {
       offset = pixel.position_2d() - center
       outside = offset.max_abs_component() - half
-      dyed = stitched(pixel, painted, offset / half / 2 + 0.5, half * 2 / stitches_across)
+      dyed = stitched(pixel, painted, offset / half / 2 + 0.5, half * 2 / stitches_across) * dusk
       hem = rgb(0.5, 0.52, 0.6).opaque() * saturate(1 - (outside - 1).abs())
       (dyed + backing * (1 - dyed.a)) * saturate(0.5 - outside) + hem * 0.5
     },

@@ -1,18 +1,32 @@
 // Thin outlines that point things out.
 import gpu
 import graphics { RenderPass }
-import shading { Quad, Rgba, saturate, smoothstep, white }
+import shading { Quad, Rgba, Vec2, saturate, smoothstep, step, white }
 import ../lens { Lens }
 import ../square { Square }
 
 pub fn draw_frame(edit pass: RenderPass, lens: Lens, square: Square) {
-  half = F32(square.width) * lens.scale / 2
+  half = max(F32(square.width) * lens.scale / 2, lens.line_width() * 3)
   pass.draw_quads(
     gpu.Buffer.of([lens.to_picture(square.center.to_f32())]),
     :premultiplied,
     center => Quad.square(center, half + lens.line_width() * 4),
     (pixel, center) => outline((pixel.position_2d() - center).max_abs_component() - half, lens),
   )
+}
+
+// A ring round a traveling cloth, on the pendulum's string. They fade as the cloth spreads out.
+pub fn draw_tether(edit pass: RenderPass, lens: Lens, extent: Square) {
+  (pivot, center) = (lens.to_picture(Vec2.zero()), lens.to_picture(extent.center.to_f32()))
+  radius = F32(extent.width) * lens.scale / 2 + lens.span * 0.018
+  strength = smoothstep(0.16, 0.05, radius / lens.span) * 0.8
+  pass.fill_with_alpha(:premultiplied, pixel => {
+    (offset, string) = (pixel.position_2d() - center, pivot - center)
+    along = saturate(offset.dot(string) / max(string.length_squared(), 1))
+    ring = outline(offset.length() - radius, lens)
+    line = outline((offset - string * along).length(), lens) * step(radius, offset.length())
+    (ring + line * (0.3 * (1 - ring.a))) * strength
+  })
 }
 
 // A white line with a dark edge, which shows on any color. `offset` is in pixels from its middle.

@@ -1,0 +1,103 @@
+// The page's two pictures: the table, and a small inset that shows what the table's view leaves
+// out.
+import browser
+import graphics { Frame, RenderPass }
+import shading { vec2 }
+import ../hand { Hand }
+import ../lens { Lens }
+import ../lesson { Lesson }
+import ../square { Square, whole_table }
+import ../stage { Stage }
+import ./cloth
+import ./map
+import ./marks
+import ./tabletop
+
+const most_pixels = 2_500_000
+
+pub table Inset | caption: Str {
+  close_up      | "Riding along"
+  overview      | "The whole table"
+}
+
+pub fn inset_for(lesson: Lesson) -> Inset? {
+  if lesson.is_chasing() { return :close_up }
+  if lesson.camera.in_view.magnification() > 1.5 { :overview } else { none }
+}
+
+pub fn Inset.in_view(self, lesson: Lesson) -> Square {
+  if self == :close_up { lesson.latest.close_up() } else { whole_table }
+}
+
+pub fn draw_table(canvas: HTMLCanvasElement, stage: Stage, lesson: Lesson, hand: Hand) {
+  draw_scene(
+    canvas,
+    stage,
+    lesson,
+    lesson.camera.in_view,
+    lesson.backdrop_light,
+    (edit pass, lens) => {
+      if lesson.is_chasing() { marks.draw_tether(edit pass, lens, lesson.latest.extent()) }
+      if hand.offered_square(lesson) is some(offered) { marks.draw_frame(edit pass, lens, offered) }
+    },
+  )
+}
+
+pub fn draw_inset(canvas: HTMLCanvasElement, stage: Stage, lesson: Lesson) {
+  inset = inset_for(lesson) else return
+  match inset {
+    :close_up => draw_close_up(canvas, stage, lesson)
+    :overview => draw_scene(canvas, stage, lesson, whole_table, 0.5, (edit pass, lens) => {
+      marks.draw_frame(edit pass, lens, lesson.camera.in_view)
+    })
+  }
+}
+
+// Draws everything on the table, from the bottom up, and then lets `mark` draw on top.
+fn draw_scene(
+  canvas: HTMLCanvasElement,
+  stage: Stage,
+  lesson: Lesson,
+  in_view: Square,
+  backdrop_light: F32,
+  mark: fn(edit RenderPass, Lens),
+) {
+  var frame = start_frame(canvas)
+  (lens, field, latest) = (lens_for(frame, in_view), lesson.field(), lesson.latest)
+  releases = lesson.releases()
+  maps = releases.map(release => map.paint(edit frame, stage.bobs(release), release, field))
+  woven = cloth.weave(edit frame, lens, stage.bobs(latest), latest)
+  frame.render_to_screen(tabletop.felt, (edit pass) => {
+    tabletop.draw(edit pass, lens, field)
+    for k, release in releases {
+      light = if release.id == latest.id { 1 } else { backdrop_light }
+      map.draw(edit pass, lens, release.square, maps[k], light)
+    }
+
+    cloth.draw(edit pass, woven)
+    map.draw_drops(edit pass, lens, stage.bobs(latest), latest, field)
+    tabletop.draw_magnets(edit pass, lens, field)
+    mark(edit pass, lens)
+  })
+}
+
+// This leaves out the maps, which would flash by too fast to look at.
+fn draw_close_up(canvas: HTMLCanvasElement, stage: Stage, lesson: Lesson) {
+  var frame = start_frame(canvas)
+  (lens, field) = (lens_for(frame, lesson.latest.close_up()), lesson.field())
+  woven = cloth.weave(edit frame, lens, stage.bobs(lesson.latest), lesson.latest)
+  frame.render_to_screen(tabletop.felt, (edit pass) => {
+    tabletop.draw(edit pass, lens, field)
+    cloth.draw(edit pass, woven)
+    tabletop.draw_magnets(edit pass, lens, field)
+  })
+}
+
+fn start_frame(canvas: HTMLCanvasElement) -> Frame {
+  graphics.resize_to_display(canvas, most_pixels)
+  Frame.new(canvas)
+}
+
+fn lens_for(frame: Frame, in_view: Square) -> Lens {
+  Lens(in_view, vec2(F32(frame.width), F32(frame.height)))
+}
