@@ -15,6 +15,7 @@ h2 { margin: 0; color: var(--muted-foreground); font-size: 0.75rem; font-weight:
 section { display: grid; gap: 0.55rem; }
 .segmented { display: flex; width: 100%; }
 .segmented button { flex: 1 1 auto; padding-inline: 0.3rem; }
+#hint, #scale { min-height: 2lh; }
 .slider { display: flex; gap: 0.8rem; align-items: center; font-weight: 400; }
 
 .scene { position: relative; overflow: hidden; }

@@ -138,3 +138,20 @@ test "the view pulls back to follow a small square, while the inset rides along 
   expect seen_at(tab, 0.0, 0.0, canvas: "#inset") != :dark
   expect seen_at(tab, 250.0, 250.0, canvas: "#inset") == :dark
 }
+
+test "two neighbors are traced from the pointer, in the colors of where they end" {
+  set_time_limit(4m)
+  tab = open_page()
+  tab.click("Pause")
+  tab.click("Trace two bobs")
+  point_to(tab, -0.7, -150.5)
+  look_after(tab, 1s)
+  expect tab.texts(css("#hint"))
+    == ["Two bobs start 1.5 mm apart. One ends at Gold, and the other at Teal."]
+  expect any y in 8..20 { seen_at(tab, -45.0, F64(y)) == :teal }
+  expect any y in 8..20 { seen_at(tab, 45.0, F64(y)) == :gold }
+  expect seen_at(tab, -0.7, -153.0) == :pale  // This is the bead at their start.
+
+  tab.click("Drop a square")
+  expect tab.has_text(css("#hint"), "Click a tangled border")
+}

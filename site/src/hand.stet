@@ -43,6 +43,7 @@ pub fn Hand.press(edit self, event: PointerEvent, lesson: Lesson) {
 
 pub fn Hand.move(edit self, event: PointerEvent, edit lesson: Lesson) {
   @hovering = Touch(event)
+  if lesson.tool == :pair and @pointers.count() == 0 { use_tool(Touch(event), edit lesson) }
   motion = @pointers.move(event) else return
   if @grabbed is some(magnet) {
     to = Touch(event).on_table(lesson) * mm_per_unit
@@ -64,12 +65,18 @@ fn drag_view(edit lesson: Lesson, motion: Motion, size: Vec2) {
 
 pub fn Hand.lift(edit self, event: PointerEvent, edit lesson: Lesson) {
   is_tap = @pointers.lift(event)
-  if is_tap and @grabbed is none {
-    lesson.release(lesson.square_at(Touch(event).on_table(lesson)))
-  }
+  if is_tap and @grabbed is none { use_tool(Touch(event), edit lesson) }
 
   @hovering = none
   @let_go(edit lesson)
+}
+
+fn use_tool(touch: Touch, edit lesson: Lesson) {
+  point = touch.on_table(lesson)
+  match lesson.tool {
+    :square => lesson.release(lesson.square_at(point))
+    :pair => lesson.trace_pair(point)
+  }
 }
 
 pub fn Hand.cancel(edit self, event: PointerEvent, edit lesson: Lesson) {
@@ -90,6 +97,6 @@ pub fn Hand.is_on_magnet(self, lesson: Lesson) -> Bool {
 
 // The square that a click would release now, if it would release one.
 pub fn Hand.offered_square(self, lesson: Lesson) -> Square? {
-  if @pointers.count() > 0 or @is_on_magnet(lesson) { return none }
+  if lesson.tool != :square or @pointers.count() > 0 or @is_on_magnet(lesson) { return none }
   lesson.square_at((try @hovering).on_table(lesson))
 }

@@ -3,10 +3,12 @@
 import ./camera { Camera }
 import ./fate { Fate, MagnetId }
 import ./layout { Layout, Spot }
+import ./pair { Pair }
 import ./pendulum { Field, Friction, usual_friction }
 import ./presets { Preset }
 import ./release { Release }
 import ./square { Point, Square, whole_table }
+import ./tool { Tool }
 
 // A click releases a square that's this many times narrower than the view.
 const dive_factor = 8.0
@@ -24,6 +26,9 @@ pub type Lesson {
   pub readonly camera: Camera,
   aim: Aim = :following,
   pub readonly backdrop_light: F32 = 1,
+  pub readonly tool: Tool = :square,
+  pub readonly pair: Pair? = none,
+  pub readonly seconds_traced: F64 = 0.0,
   pub is_paused: Bool = false,
   is_sliding_magnet: Bool = false,
 }
@@ -43,6 +48,7 @@ pub fn Lesson.advance(edit self, seconds: F64) {
   @backdrop_light += (@wanted_backdrop_light() - @backdrop_light) * F32(min(seconds * 3.0, 1.0))
 
   if @is_paused { return }
+  @seconds_traced += seconds
   field = @field()
   @latest.advance(seconds, field)
   for edit wider in @earlier { wider.advance(seconds, field) }
@@ -84,7 +90,7 @@ pub fn Lesson.release(edit self, wanted: Square) {
   // The map that was being looked at joins the backdrop, and fades from its full brightness.
   if not @is_chasing() { @backdrop_light = 1 }
   @latest = Release(@latest.id + 1, fresh)
-  (@aim, @is_paused) = (:following, false)
+  (@aim, @is_paused, @pair) = (:following, false, none)
 }
 
 // Wipes every map, and lays a handkerchief over the whole table.
@@ -103,6 +109,15 @@ pub fn Lesson.drag_view(edit self, shift: Point, around: Point, scale: F64) {
   @camera.drag(shift, around, scale)
   @aim = :free
 }
+
+// Traces two neighbors from the finest map that covers this point, if any does.
+pub fn Lesson.trace_pair(edit self, point: Point) {
+  releases = @releases()
+  finest = releases.last_where(one => one.square.contains(point)) else return
+  (@pair, @seconds_traced) = (Pair(finest.square, point, @field()), 0.0)
+}
+
+pub fn Lesson.pick_up(edit self, tool: Tool) { (@tool, @pair) = (tool, none) }
 
 // ## Setting up the table
 // A map is only true of the table that it was made on, so each of these starts over.

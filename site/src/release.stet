@@ -10,7 +10,7 @@ import ./square { Square, bob_count }
 const hold_seconds = 1.6
 
 // By this step even the least friction has all but stopped every bob.
-const last_step = 4500
+pub const last_step = 4500
 
 // How long a drop of dye takes to fly from a magnet to its stitch.
 pub const flight_seconds = 1.2

@@ -27,6 +27,12 @@ pub fn Square.starting_point(self, column: Int, row: Int) -> Point {
   @top_left() + (vec2(F64(column), F64(row)) + 0.5) * @spacing()
 }
 
+// The column and row of the stitch that's nearest to a point.
+pub fn Square.stitch_at(self, point: Point) -> (Int, Int) {
+  across = (point - @top_left()) / @spacing()
+  (across.x.to_int_clamped(0, stitches_across - 1), across.y.to_int_clamped(0, stitches_across - 1))
+}
+
 pub fn Square.contains(self, point: Point) -> Bool {
   (point - @center).max_abs_component() <= @width / 2.0
 }

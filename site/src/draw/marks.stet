@@ -21,10 +21,10 @@ pub fn draw_tether(edit pass: RenderPass, lens: Lens, extent: Square) {
   radius = F32(extent.width) * lens.scale / 2 + lens.span * 0.018
   strength = smoothstep(0.16, 0.05, radius / lens.span) * 0.8
   pass.fill_with_alpha(:premultiplied, pixel => {
-    (offset, string) = (pixel.position_2d() - center, pivot - center)
-    along = saturate(offset.dot(string) / max(string.length_squared(), 1))
-    ring = outline(offset.length() - radius, lens)
-    line = outline((offset - string * along).length(), lens) * step(radius, offset.length())
+    from_center = (pixel.position_2d() - center).length()
+    ring = outline(from_center - radius, lens)
+    line = outline(distance_to_line(pixel.position_2d(), center, pivot), lens)
+      * step(radius, from_center)
     (ring + line * (0.3 * (1 - ring.a))) * strength
   })
 }
@@ -33,4 +33,9 @@ pub fn draw_tether(edit pass: RenderPass, lens: Lens, extent: Square) {
 fn outline(offset: F32, lens: Lens) -> Rgba {
   line = saturate(lens.line_width() / 2 + 0.5 - offset.abs())
   (white * line).with_alpha(max(line, smoothstep(lens.line_width() * 4, 0, offset.abs()) * 0.85))
+}
+
+pub fn distance_to_line(at: Vec2, from: Vec2, to: Vec2) -> F32 {
+  along = saturate((at - from).dot(to - from) / max((to - from).length_squared(), 1e-6))
+  (at - from.mix(to, along)).length()
 }

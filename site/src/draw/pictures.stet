@@ -12,6 +12,7 @@ import ./cloth
 import ./map
 import ./marks
 import ./tabletop
+import ./traces
 
 const most_pixels = 2_500_000
 
@@ -76,6 +77,7 @@ fn draw_scene(
 
     cloth.draw(edit pass, woven)
     map.draw_drops(edit pass, lens, stage.bobs(latest), latest, field)
+    if lesson.pair is some(pair) { traces.draw(edit pass, lens, pair, lesson.seconds_traced) }
     tabletop.draw_magnets(edit pass, lens, field)
     mark(edit pass, lens)
   })

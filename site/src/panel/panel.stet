@@ -1,6 +1,7 @@
 // The words, figures and controls beside the table.
 import icons { Icon }
 import ../lesson { Lesson }
+import ../tool { Tool }
 import ./setup { Setup }
 import ./squares { Squares }
 import ./tallies { Tallies }
@@ -28,6 +29,18 @@ pub view Panel(edit lesson: Lesson) {
         <Icon name={if @lesson.is_paused { icons.play } else { icons.pause }}/>
       </button>
     </div>
+    <section>
+      <div class="segmented" role="group" aria-label="What the pointer does">
+        for tool in Tool.all {
+          <button aria-pressed={@lesson.tool == tool} on.click={@lesson.pick_up(tool)}>
+            {tool.label}
+          </button>
+        }
+      </div>
+      <p id="hint">
+        if @lesson.pair is some(pair) { {pair.story()} } else { {@lesson.tool.hint} }
+      </p>
+    </section>
     <Squares lesson={edit @lesson}/>
     <Setup lesson={edit @lesson}/>
   </aside>
