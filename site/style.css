@@ -7,6 +7,7 @@ html, body { height: 100%; margin: 0; background: #090c1a; }
 main { display: grid; grid-template: 100dvh / 320px minmax(0, 1fr); max-width: none; margin: 0; padding: 0; }
 
 aside { display: flex; flex-direction: column; gap: 1.15rem; padding: 1.3rem 1.25rem; overflow-y: auto; background: #0d1122; border-right: 1px solid #ffffff14; }
+aside footer { margin-top: auto; }
 aside p { margin: 0; }
 aside .row { --gap: 0.4rem; }
 h1 { margin: 0 0 0.5rem; font: italic 400 2rem/1.1 "Iowan Old Style", Palatino, Georgia, "Liberation Serif", serif; }
@@ -17,6 +18,7 @@ section { display: grid; gap: 0.55rem; }
 .segmented button { flex: 1 1 auto; padding-inline: 0.3rem; }
 #hint, #scale { min-height: 2lh; }
 .slider { display: flex; gap: 0.8rem; align-items: center; font-weight: 400; }
+.slider input { flex: 1; }
 
 .scene { position: relative; overflow: hidden; }
 #table { display: block; width: 100%; height: 100%; touch-action: none; cursor: crosshair; }

@@ -8,14 +8,21 @@ import ./lengths
 import ./lesson { Lesson }
 import ./panel/panel { Panel }
 import ./stage { Stage }
+import ./tour { Tour }
 
 var lesson = Lesson()
 var hand = Hand()
+var tour = Tour()
 var screen: HTMLCanvasElement? = none
 var inset_screen: HTMLCanvasElement? = none
 var has_gpu: Bool? = none
 
+live offered = @tour.next_square(@lesson) else @hand.offered_square(@lesson)
 live inset = pictures.inset_for(@lesson)
+
+task start_tour {
+  @tour.switch(not Window.matches_media("(prefers-reduced-motion: reduce)"), edit @lesson)
+}
 
 // A browser may take its GPU away, as after a long sleep, and then have none for a while.
 task find_gpu {
@@ -39,10 +46,12 @@ task play {
     now = await Window.next_frame()
 
     // A hidden tab gets no frames, so the gap is limited.
-    @lesson.advance(min((now - last_frame) / 1000.0, 0.25))
+    seconds = min((now - last_frame) / 1000.0, 0.25)
     last_frame = now
+    @lesson.advance(seconds)
+    @tour.advance(seconds, edit @lesson)
     stage.catch_up(@lesson)
-    pictures.draw_table(canvas, stage, @lesson, @hand)
+    pictures.draw_table(canvas, stage, @lesson, @offered)
     pictures.draw_inset(inset_canvas, stage, @lesson)
     if not count_bobs.running and stage.new_fates(@lesson.latest) is some(fates) {
       count_bobs(@lesson.latest.id, fates)
@@ -61,7 +70,17 @@ action count_bobs(release_id: Int, fates: gpu.Buffer<Fate>) {
 
 view Page() {
   <main class="dark">
-    <Panel lesson={edit @lesson}/>
+    <Panel lesson={edit @lesson}>
+      <label>
+        <input
+          type="checkbox"
+          role="switch"
+          checked={@tour.is_on()}
+          on.change={@tour.switch(checked, edit @lesson)}
+        />
+        "Tour by itself"
+      </label>
+    </Panel>
     <div class="scene">
       <canvas
         id="table"

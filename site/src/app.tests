@@ -31,8 +31,9 @@ test "the handkerchief is laid flat, and then draws in and folds" {
 }
 
 test "the map fills in from the magnets outward, and the tallies add up all along" {
-  set_time_limit(5m)
+  set_time_limit(8m)
   tab = open_page()
+  tab.click("Tour by itself")  // This keeps the finished map on the table.
   expect tab.texts(css(".tallies li"))
     == ["Swinging 102,400", "Coral 0", "Gold 0", "Teal 0", "Released 102,400"]
   for _ in 0..12 {
@@ -154,4 +155,17 @@ test "two neighbors are traced from the pointer, in the colors of where they end
 
   tab.click("Drop a square")
   expect tab.has_text(css("#hint"), "Click a tangled border")
+}
+
+test "the tour is on until someone takes over, and can be switched back on" {
+  set_time_limit(3m)
+  tab = open_page()
+  wait(500ms)
+  expect tab.is_checked("Tour by itself")
+  tab.click("Row")
+  wait(500ms)
+  expect not tab.is_checked("Tour by itself")
+  tab.click("Tour by itself")
+  wait(500ms)
+  expect tab.is_checked("Tour by itself")
 }

@@ -119,6 +119,14 @@ pub fn Lesson.trace_pair(edit self, point: Point) {
 
 pub fn Lesson.pick_up(edit self, tool: Tool) { (@tool, @pair) = (tool, none) }
 
+pub fn Lesson.is_being_explored(self) -> Bool { @aim != :following or @tool != :square }
+
+// Puts down the tools, and hands the camera back.
+pub fn Lesson.sit_back(edit self) {
+  @pick_up(:square)
+  (@aim, @is_paused) = (:following, false)
+}
+
 // ## Setting up the table
 // A map is only true of the table that it was made on, so each of these starts over.
 

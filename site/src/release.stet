@@ -4,7 +4,8 @@ import ./census { Census }
 import ./fate { Fate }
 import ./pendulum { Field, step_time }
 import ./scouts { Scouts }
-import ./square { Square, bob_count }
+import ./square { Point, Square, bob_count }
+import ./tangles
 
 // The cloth lies flat for a moment, so that it's seen before it's let go.
 const hold_seconds = 1.6
@@ -20,11 +21,13 @@ const top_steps_per_second = 130.0
 const longest_flight = flight_seconds * top_steps_per_second + 2.0
 
 // `clock` counts steps of the pendulums, and runs on between them until it reaches `end`.
+// `tangle` is the most tangled place in its map, once that's finished.
 pub type Release {
   pub readonly id: Int,
   pub readonly square: Square,
   pub readonly census: Census,
   pub readonly clock: F64 = 0.0,
+  pub readonly tangle: Point? = none,
   end: F64 = last_step + longest_flight,
   held_for: F64 = 0.0,
   scouts: Scouts,
@@ -48,6 +51,7 @@ pub fn Release.record(edit self, fates: [Fate]) {
 
   @census = Census.of(fates)
   if @census.swinging == 0 { @end = min(@end, @clock + longest_flight) }
+  if @census.swinging == 0 or @clock >= last_step { @tangle = tangles.most_tangled(@square, fates) }
 }
 
 pub fn Release.is_over(self) -> Bool { @clock >= @end }

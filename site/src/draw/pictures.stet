@@ -3,7 +3,6 @@
 import browser
 import graphics { Frame, RenderPass }
 import shading { vec2 }
-import ../hand { Hand }
 import ../lens { Lens }
 import ../lesson { Lesson }
 import ../square { Square, whole_table }
@@ -30,7 +29,7 @@ pub fn Inset.in_view(self, lesson: Lesson) -> Square {
   if self == :close_up { lesson.latest.close_up() } else { whole_table }
 }
 
-pub fn draw_table(canvas: HTMLCanvasElement, stage: Stage, lesson: Lesson, hand: Hand) {
+pub fn draw_table(canvas: HTMLCanvasElement, stage: Stage, lesson: Lesson, offered: Square?) {
   draw_scene(
     canvas,
     stage,
@@ -39,7 +38,7 @@ pub fn draw_table(canvas: HTMLCanvasElement, stage: Stage, lesson: Lesson, hand:
     lesson.backdrop_light,
     (edit pass, lens) => {
       if lesson.is_chasing() { marks.draw_tether(edit pass, lens, lesson.latest.extent()) }
-      if hand.offered_square(lesson) is some(offered) { marks.draw_frame(edit pass, lens, offered) }
+      if offered is some(next) { marks.draw_frame(edit pass, lens, next) }
     },
   )
 }

@@ -6,7 +6,8 @@ import ./setup { Setup }
 import ./squares { Squares }
 import ./tallies { Tallies }
 
-pub view Panel(edit lesson: Lesson) {
+// Its children go at the foot.
+pub view Panel(edit lesson: Lesson, children: view()) {
   <aside>
     <header>
       <h1>"Where will it settle?"</h1>
@@ -43,5 +44,6 @@ pub view Panel(edit lesson: Lesson) {
     </section>
     <Squares lesson={edit @lesson}/>
     <Setup lesson={edit @lesson}/>
+    <footer class="row">children()</footer>
   </aside>
 }

@@ -1,0 +1,50 @@
+import shading { random }
+import ./fate { Fate }
+import ./square { whole_table }
+
+fn jumble() -> List<Fate> {
+  List.filled_by(102_400, k => Fate.settled(u32((random(k) * 3).to_int_clamped(0, 2))))
+}
+
+// Ends the latest release with these fates, and gives the tour up to half a minute to move on.
+fn finish(edit tour: Tour, edit lesson: Lesson, fates: [Fate]) {
+  id = lesson.latest.id
+  lesson.record(id, fates)
+  for _ in 0..300 {
+    lesson.advance(0.1)
+    tour.advance(0.1, edit lesson)
+    if lesson.latest.id != id { return }
+  }
+}
+
+test "the tour dives as deep as it can, and then rearranges the magnets" {
+  var tour = Tour(), lesson = Lesson()
+  tour.switch(true, edit lesson)
+  for expected in [8.0, 64.0, 512.0, 4096.0, 1.0] {
+    finish(edit tour, edit lesson, jumble())
+    expect lesson.latest.square.magnification().round() == expected
+  }
+
+  expect lesson.layout == Preset.cross.layout()
+}
+
+test "the tour doesn't dive into a plain map" {
+  var tour = Tour(), lesson = Lesson()
+  tour.switch(true, edit lesson)
+  finish(edit tour, edit lesson, List.filled(102_400, Fate.settled(0)))
+  expect lesson.latest.square == whole_table and lesson.layout == Preset.cross.layout()
+}
+
+test "the tour stops when someone takes over" {
+  var tour = Tour(), lesson = Lesson()
+  tour.switch(true, edit lesson)
+  match each(0..3) {
+    0 => lesson.add_magnet()
+    1 => lesson.visit(whole_table)
+    else => lesson.pick_up(:pair)
+  }
+
+  id = lesson.latest.id
+  finish(edit tour, edit lesson, jumble())
+  expect lesson.latest.id == id and not tour.is_on()
+}
