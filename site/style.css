@@ -12,7 +12,7 @@ aside p { margin: 0; }
 aside .row { --gap: 0.4rem; }
 h1 { margin: 0 0 0.5rem; font: italic 400 2rem/1.1 "Iowan Old Style", Palatino, Georgia, "Liberation Serif", serif; }
 
-h2 { margin: 0; color: var(--muted-foreground); font-size: 0.75rem; font-weight: 600; letter-spacing: 0.08em; text-transform: uppercase; }
+aside h2 { margin: 0; color: var(--muted-foreground); font-size: 0.75rem; font-weight: 600; letter-spacing: 0.08em; text-transform: uppercase; }
 section { display: grid; gap: 0.55rem; }
 .segmented { display: flex; width: 100%; }
 .segmented button { flex: 1 1 auto; padding-inline: 0.3rem; }
@@ -22,6 +22,7 @@ section { display: grid; gap: 0.55rem; }
 
 .scene { position: relative; overflow: hidden; }
 #table { display: block; width: 100%; height: 100%; touch-action: none; cursor: crosshair; }
+#table:focus-visible { outline-offset: -2px; }
 #table.on-magnet { cursor: grab; }
 figure { position: absolute; right: 0.8rem; bottom: 0.8rem; width: 32vmin; margin: 0; overflow: hidden; border: 1px solid #ffffff40; border-radius: 10px; background: #0d1122; box-shadow: 0 4px 30px #000a; pointer-events: none; }
 figure.absent { visibility: hidden; }

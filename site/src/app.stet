@@ -1,11 +1,14 @@
-// The page. It finds a GPU, and on each frame it moves the lesson on and has the stage draw it.
+// The page. It finds a GPU, and on each frame it moves the lesson on and draws it.
 import browser
 import gpu
+import widgets/shortcuts { Listener }
+import ./commands { Action, commands }
 import ./draw/pictures
 import ./fate { Fate }
-import ./hand { Hand, turn_wheel }
+import ./hand { Hand, steer_by_key, turn_wheel }
 import ./lengths
 import ./lesson { Lesson }
+import ./panel/help { Help }
 import ./panel/panel { Panel }
 import ./stage { Stage }
 import ./tour { Tour }
@@ -13,12 +16,12 @@ import ./tour { Tour }
 var lesson = Lesson()
 var hand = Hand()
 var tour = Tour()
+var shows_help = false
 var screen: HTMLCanvasElement? = none
 var inset_screen: HTMLCanvasElement? = none
 var has_gpu: Bool? = none
 
 live offered = @tour.next_square(@lesson) else @hand.offered_square(@lesson)
-live inset = pictures.inset_for(@lesson)
 
 task start_tour {
   @tour.switch(not Window.matches_media("(prefers-reduced-motion: reduce)"), edit @lesson)
@@ -68,8 +71,19 @@ action count_bobs(release_id: Int, fates: gpu.Buffer<Fate>) {
   await sleep(150ms)
 }
 
+fn obey(command: Action) {
+  match command {
+    :release_here => @lesson.release_in_view()
+    :start_over => @lesson.start_over()
+    :pause => @lesson.is_paused = not @lesson.is_paused
+    :help => @shows_help = true
+  }
+}
+
 view Page() {
-  <main class="dark">
+  var listener = Listener()
+
+  <main class="dark" on.keydown={if @listener.press(event, commands) is some(id) { obey(id) }}>
     <Panel lesson={edit @lesson}>
       <label>
         <input
@@ -80,37 +94,52 @@ view Page() {
         />
         "Tour by itself"
       </label>
+      <button class="link end" on.click={obey(:help)}>"How it works"</button>
     </Panel>
     <div class="scene">
-      <canvas
-        id="table"
-        role="img"
-        aria-label="A handkerchief of pendulums swings over magnets, and paints a map of where they settle."
-        class.on-magnet={@hand.is_on_magnet(@lesson)}
-        on.mount={@screen = element}
-        on.pointerdown={@hand.press(event, @lesson)}
-        on.pointermove={@hand.move(event, edit @lesson)}
-        on.pointerup={@hand.lift(event, edit @lesson)}
-        on.pointercancel={@hand.cancel(event, edit @lesson)}
-        on.pointerleave={@hand.leave()}
-        on.wheel.prevent={turn_wheel(event, edit @lesson)}
-      ></canvas>
-      <figure class.absent={@inset is none}>
-        <canvas
-          id="inset"
-          role="img"
-          aria-labelledby="caption"
-          on.mount={@inset_screen = element}
-        ></canvas>
-        <figcaption id="caption">
-          if @inset is some(inset) {
-            "{inset.caption}, {lengths.describe(inset.in_view(@lesson).width)} across"
-          }
-        </figcaption>
-      </figure>
+      <Table/>
+      <Inset/>
       if @has_gpu == false {
         <p class="no-gpu">"This page needs a browser that has WebGPU."</p>
       }
     </div>
+    if @shows_help { <Help on.close={@shows_help = false}/> }
   </main>
+}
+
+view Table() {
+  <canvas
+    id="table"
+    role="img"
+    aria-label="A handkerchief of pendulums swings over magnets, and paints a map of where they settle."
+    tabindex="0"
+    class.on-magnet={@hand.is_on_magnet(@lesson)}
+    on.mount={@screen = element}
+    on.pointerdown={@hand.press(event, @lesson)}
+    on.pointermove={@hand.move(event, edit @lesson)}
+    on.pointerup={@hand.lift(event, edit @lesson)}
+    on.pointercancel={@hand.cancel(event, edit @lesson)}
+    on.pointerleave={@hand.leave()}
+    on.wheel.prevent={turn_wheel(event, edit @lesson)}
+    on.keydown={steer_by_key(event, edit @lesson)}
+  ></canvas>
+}
+
+// It's hidden and not removed when there's nothing to show, so that its canvas lasts.
+view Inset() {
+  live inset = pictures.inset_for(@lesson)
+
+  <figure class.absent={@inset is none}>
+    <canvas
+      id="inset"
+      role="img"
+      aria-labelledby="caption"
+      on.mount={@inset_screen = element}
+    ></canvas>
+    <figcaption id="caption">
+      if @inset is some(inset) {
+        "{inset.caption}, {lengths.describe(inset.in_view(@lesson).width)} across"
+      }
+    </figcaption>
+  </figure>
 }

@@ -169,3 +169,22 @@ test "the tour is on until someone takes over, and can be switched back on" {
   wait(500ms)
   expect tab.is_checked("Tour by itself")
 }
+
+test "the keys zoom, release, pause and start over" {
+  tab = open_tab("/")
+  for _ in 0..4 { tab.press_in(css("#table"), "+") }
+  tab.press("r")
+  expect tab.count(css(".levels button")) == 2
+  tab.press("p")
+  expect tab.is_visible("Resume")
+  tab.press("s")
+  expect tab.texts(css(".levels button")) == ["×1"] and tab.is_visible("Pause")
+}
+
+test "the help says when a bob has settled" {
+  tab = open_tab("/")
+  tab.press("?")
+  expect tab.has_text(css("dialog"), "within 2.5 cm of one magnet")
+  tab.click("Close")
+  expect tab.count(css("dialog")) == 0
+}

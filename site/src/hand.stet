@@ -57,6 +57,13 @@ pub fn turn_wheel(event: PointerEvent, edit lesson: Lesson) {
   drag_view(edit lesson, gestures.wheel(event, always_zooms: true), Touch(event).size)
 }
 
+// The arrow keys pan, and + and - zoom. They move by a share of the view, whatever its size is.
+pub fn steer_by_key(event: KeyEvent, edit lesson: Lesson) {
+  motion = gestures.key(event, 1000.0, 1000.0) else return
+  event.prevent_default()
+  drag_view(edit lesson, motion, vec2(1000, 1000))
+}
+
 fn drag_view(edit lesson: Lesson, motion: Motion, size: Vec2) {
   middle = Touch { at: vec2(F32(motion.x), F32(motion.y)), size }
   shift = vec2(F32(motion.dx), F32(motion.dy)) / middle.lens(lesson).scale

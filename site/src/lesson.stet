@@ -93,6 +93,8 @@ pub fn Lesson.release(edit self, wanted: Square) {
   (@aim, @is_paused, @pair) = (:following, false, none)
 }
 
+pub fn Lesson.release_in_view(edit self) { @release(@camera.in_view) }
+
 // Wipes every map, and lays a handkerchief over the whole table.
 pub fn Lesson.start_over(edit self) { @release(whole_table) }
 

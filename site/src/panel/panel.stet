@@ -18,9 +18,7 @@ pub view Panel(edit lesson: Lesson, children: view()) {
     </header>
     <Tallies census={@lesson.latest.census} magnet_count={@lesson.layout.spots.size}/>
     <div class="row">
-      <button class="primary" on.click={@lesson.release(@lesson.camera.in_view)}>
-        "Release here"
-      </button>
+      <button class="primary" on.click={@lesson.release_in_view()}>"Release here"</button>
       <button on.click={@lesson.start_over()}>"Start over"</button>
       <button
         class="icon"

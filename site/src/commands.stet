@@ -1,0 +1,11 @@
+// The keyboard's shortcuts.
+import widgets/shortcuts { Command }
+
+pub type Action = release_here | start_over | pause | help
+
+pub const commands: List<Command<Action>> = [
+  Command { id: Action.release_here, label: "Release a square over what’s in view", keys: "r" },
+  Command { id: Action.start_over, label: "Start over", keys: "s" },
+  Command { id: Action.pause, label: "Pause or resume", keys: "p" },
+  Command { id: Action.help, label: "Show this help", keys: "?" },
+]
