@@ -10,7 +10,7 @@ import ../fate { steps_to_settle }
 import ../lens { Lens }
 import ../pendulum { Bob }
 import ../release { Release }
-import ../square { stitches_across }
+import ../square { Square, stitches_across }
 import ./specks
 
 // A spot is a bell curve that's cut off at this many standard deviations.
@@ -109,13 +109,16 @@ fn stripes(along: F32) -> F32 {
 }
 
 // Lays what `weave` made over the picture.
-pub fn draw(edit pass: RenderPass, woven: Texture) {
+pub fn draw(edit pass: RenderPass, woven: Texture, square: Square) {
+  // A small square is nearly always piled deep, so it needs a low limit if it's to keep its colors.
+  most_layers = F32(3.0 + 20.0 / square.magnification().sqrt())
   pass.fill_with_alpha(:premultiplied, pixel => {
     // A heap of bobs on one pixel can overflow the texture's 16-bit floats.
     sum = woven.load(pixel.column(), pixel.row())
-    sum.rgb().min(gray(1000)).map(brightness).with_alpha(1 - exp(min(sum.a, 50) * -1.8))
+    (light, layers) = (sum.rgb().min(gray(60_000)), min(sum.a, 60_000))
+    (light / (1 + layers / most_layers)).map(brightness).with_alpha(1 - exp(layers * -1.8))
   })
 }
 
 // This rises slowly, so that a crease of ten layers still stands out from a fold of three.
-fn brightness(light: F32) -> F32 { 1.15 * light / (light + 2.2) }
+fn brightness(light: F32) -> F32 { 1.3 * light / (light + 2.2) }

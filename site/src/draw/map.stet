@@ -20,7 +20,7 @@ fn flight(bob: Bob, clock: F32) -> F32 {
 // The longer a bob took to settle, the deeper its shade.
 fn shade(magnet: MagnetId, bob: Bob, field: Field) -> Rgb {
   dye = dyes.color_of(magnet)
-  lateness = smoothstep(2.4, 6.2, F32(bob.steps) * step_time * field.friction)
+  lateness = smoothstep(2.5, 7, F32(bob.steps) * step_time * field.friction)
   dye.mix(dye * dye * 0.2, lateness)
 }
 

@@ -74,7 +74,7 @@ fn draw_scene(
       map.draw(edit pass, lens, release.square, maps[k], light)
     }
 
-    cloth.draw(edit pass, woven)
+    cloth.draw(edit pass, woven, latest.square)
     map.draw_drops(edit pass, lens, stage.bobs(latest), latest, field)
     if lesson.pair is some(pair) { traces.draw(edit pass, lens, pair, lesson.seconds_traced) }
     tabletop.draw_magnets(edit pass, lens, field)
@@ -89,7 +89,7 @@ fn draw_close_up(canvas: HTMLCanvasElement, stage: Stage, lesson: Lesson) {
   woven = cloth.weave(edit frame, lens, stage.bobs(lesson.latest), lesson.latest)
   frame.render_to_screen(tabletop.felt, (edit pass) => {
     tabletop.draw(edit pass, lens, field)
-    cloth.draw(edit pass, woven)
+    cloth.draw(edit pass, woven, lesson.latest.square)
     tabletop.draw_magnets(edit pass, lens, field)
   })
 }
