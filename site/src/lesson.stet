@@ -133,7 +133,7 @@ pub fn Lesson.sit_back(edit self) {
 // A map is only true of the table that it was made on, so each of these starts over.
 
 pub fn Lesson.arrange(edit self, preset: Preset) {
-  @layout = preset.layout()
+  (@layout, @friction) = (preset.layout(), preset.friction)
   @start_over()
 }
 

@@ -20,7 +20,7 @@ pub const most_friction = 30
 
 // The share of its speed that a bob loses in one unit of time, in hundredths.
 pub type Friction = Int where least_friction <= it <= most_friction
-pub const usual_friction: Friction = 17
+pub const usual_friction: Friction = 15
 
 // All that acts on a bob. Only the first `count` magnets are on the table.
 pub data Field { magnets: [Vec2; most_magnets], count: u32, friction: F32 }

@@ -1,13 +1,15 @@
 // Ready-made ways to arrange the magnets.
 import math { tau }
 import ./layout { Layout, Spot }
+import ./pendulum { Friction, usual_friction }
 
-pub table Preset | label: Str {
-  triangle       | "Triangle"
-  cross          | "Cross"
-  row            | "Row"
-  star           | "Star"
-  scatter        | "Scatter"
+// An arrangement that makes a busier map gets more friction, to keep that readable.
+pub table Preset | label: Str | friction: Friction {
+  triangle       | "Triangle" | usual_friction
+  cross          | "Cross"    | 20
+  row            | "Row"      | 19
+  star           | "Star"     | 21
+  scatter        | "Scatter"  | 20
 }
 
 pub fn Preset.layout(self) -> Layout {

@@ -1,11 +1,14 @@
 // Left alone, the page gives the lesson itself. It dives into the most tangled part of each
-// finished map, and when there's nowhere deeper to go, it tries the next arrangement of magnets.
+// finished map, and after a few dives it tries the next arrangement of magnets.
 import ./lesson { Lesson }
 import ./presets { Preset }
-import ./square { Square, least_width }
+import ./square { Square }
 
 // A finished map is shown for this long, and the next square is outlined for the second half of it.
 const rest_seconds = 4.5
+
+// Friction irons the borders into plain stripes at a fine enough scale, so the tour stops here.
+const most_dives = 2
 
 // `watching` is the id of the release that the tour is showing, or none if the tour is off.
 pub type Tour { watching: Int? = none, rested: F64 = 0.0, preset: Preset = :triangle }
@@ -39,7 +42,7 @@ pub fn Tour.advance(edit self, seconds: F64, edit lesson: Lesson) {
 
 // The square that the tour is about to release, if it's nearly time.
 pub fn Tour.next_square(self, lesson: Lesson) -> Square? {
-  has_room = lesson.latest.square.width > least_width * 2.0
+  has_room = lesson.releases().size <= most_dives
   if not @is_on() or @rested < rest_seconds / 2.0 or not has_room { return none }
   lesson.square_at(try lesson.latest.tangle)
 }

@@ -17,15 +17,15 @@ fn finish(edit tour: Tour, edit lesson: Lesson, fates: [Fate]) {
   }
 }
 
-test "the tour dives as deep as it can, and then rearranges the magnets" {
+test "the tour dives twice, and then rearranges the magnets" {
   var tour = Tour(), lesson = Lesson()
   tour.switch(true, edit lesson)
-  for expected in [8.0, 64.0, 512.0, 4096.0, 1.0] {
+  for expected in [8.0, 64.0, 1.0] {
     finish(edit tour, edit lesson, jumble())
     expect lesson.latest.square.magnification().round() == expected
   }
 
-  expect lesson.layout == Preset.cross.layout()
+  expect lesson.layout == Preset.cross.layout() and lesson.friction == 20
 }
 
 test "the tour doesn't dive into a plain map" {
