@@ -1,7 +1,34 @@
-import test_tabs { css, open_tab, wait }
-import ./looking { look_after, open_page, point_to, seen_at, tallies }
+import test_tabs { BrowserTab, becomes_true, css, open_tab, wait }
+import vectors { vec2 }
+import ./looking {
+  Shade, brightness_at, click_at, look_after, open_page, point_to, seen_at, tallies,
+}
+
+import ./pair { Pair }
+import ./square { whole_table }
 
 with test_tabs
+
+// Checks the picture against bobs that are swung on the CPU, and returns how many places it
+// checked. It passes over places near a border, where one pixel blends several stitches.
+fn check_map(tab: BrowserTab) -> Int {
+  var checked = 0
+  for k in 0..144 {
+    (x, y) = (F64(k % 12) * 40.0 - 215.0, F64(k / 12) * 40.0 - 230.0)
+    endings = List.filled_by(9, n => {
+      start = vec2(x + F64(n % 3 - 1) * 1.5, y + F64(n / 3 - 1) * 1.5) / 100.0
+      Pair(whole_table, start, Lesson().field()).first.ending
+    })
+
+    if endings[0] is some(magnet) and endings.all(ending => ending == endings[0]) {
+      if vec2(x, y).length() < 130.0 { continue }  // The magnets themselves are drawn here.
+      expect (x, y, seen_at(tab, x, y)) == (x, y, [Shade.coral, Shade.gold, Shade.teal][magnet])
+      checked += 1
+    }
+  }
+
+  checked
+}
 
 test "a browser with no GPU is told what the page needs" {
   expect open_tab("/").is_visible("This page needs a browser that has WebGPU.")
@@ -50,6 +77,7 @@ test "the map fills in from the magnets outward, and the tallies add up all alon
   expect seen_at(tab, 52.0, 30.0) == :gold
   expect seen_at(tab, -52.0, 30.0) == :teal
   expect seen_at(tab, -232.0, 232.0) != :dark
+  expect check_map(tab) >= 10
 
   // Gold and Teal are mirror images, so they share the bobs equally.
   [swinging, coral, gold, teal, _] = tallies(tab) else panic("there should be five rows")
@@ -57,13 +85,14 @@ test "the map fills in from the magnets outward, and the tallies add up all alon
   expect coral > 25_000 and gold > 25_000 and (gold - teal).abs() < 50
 }
 
-test "the picture comes back after the GPU is lost" {
-  set_time_limit(3m)
+test "the picture and the count go on after the GPU is lost" {
+  set_time_limit(5m)
   tab = open_page()
   wait(2s)
   tab.lose_gpu(missing_for: 1s)
-  look_after(tab, 3s)
+  look_after(tab, 10s)
   expect seen_at(tab, 0.0, -100.0) == :coral
+  expect tallies(tab).all(count => count > 0) and tallies(tab)[..4].sum() == 102_400
 }
 
 test "a magnet can be dragged, and another added" {
@@ -74,9 +103,11 @@ test "a magnet can be dragged, and another added" {
   point_to(tab, 165.0, -165.0)
   tab.pointer_up()
   tab.click("Add a magnet")
+  tab.click("Pause")  // This keeps the cloth faint, since it has violet in it too.
   look_after(tab, 1s)
   expect seen_at(tab, 165.0, -165.0) == :gold and seen_at(tab, 87.0, 50.0) != :gold
-  expect seen_at(tab, 0.0, 0.0) == :violet
+  expect seen_at(tab, 0.0, 120.0) == :violet
+  expect brightness_at(tab, 0.0, 120.0) > 2 * brightness_at(tab, 15.0, 135.0)
 }
 
 test "there's a tally for each magnet on the table" {
@@ -93,9 +124,7 @@ test "a square that's released inside a painted area is blank until its own bobs
   tab = open_page()
   look_after(tab, 17s)
   expect seen_at(tab, -52.0, 50.0) == :teal
-  point_to(tab, -52.0, 50.0)
-  tab.pointer_down()
-  tab.pointer_up()
+  click_at(tab, -52.0, 50.0)
   expect tab.texts(css("#scale"))
     == ["It’s 6.0 cm wide. Neighbors start 188 µm apart, about the size of a grain of sand."]
   expect tallies(tab) == [102_400, 0, 0, 0, 102_400]
@@ -126,9 +155,7 @@ test "the view pulls back to follow a small square, while the inset rides along 
   set_time_limit(4m)
   tab = open_page()
   expect not tab.is_visible(css("#caption"))
-  point_to(tab, 0.0, 180.0)
-  tab.pointer_down()
-  tab.pointer_up()
+  click_at(tab, 0.0, 180.0)
   look_after(tab, 1500ms)
   expect tab.texts(css("#caption")) == ["The whole table, 48 cm across"]
   expect seen_at(tab, 87.0, 50.0, canvas: "#inset") == :gold
@@ -136,6 +163,7 @@ test "the view pulls back to follow a small square, while the inset rides along 
   look_after(tab, 2500ms)
   expect tab.has_text(css("#caption"), "Riding along")
   expect seen_at(tab, 0.0, -100.0) == :coral
+  expect brightness_at(tab, 0.0, 30.0) > brightness_at(tab, 6.0, 30.0) + 20  // This is the string.
   expect seen_at(tab, 0.0, 0.0, canvas: "#inset") != :dark
   expect seen_at(tab, 250.0, 250.0, canvas: "#inset") == :dark
 }
@@ -187,4 +215,20 @@ test "the help says when a bob has settled" {
   expect tab.has_text(css("dialog"), "within 2.5 cm of one magnet")
   tab.click("Close")
   expect tab.count(css("dialog")) == 0
+}
+
+test "drops of dye fly in from their magnet's side, ahead of the paint" {
+  set_time_limit(8m)
+  tab = open_page()
+  click_at(tab, -35.0, 50.0)
+  tab.click("Pause")
+  wait(3s)
+
+  // This square is so small that its bobs all settle together, at the Teal magnet on its left.
+  click_at(tab, 0.0, 0.0)
+  tab.click("×64")
+  expect becomes_true(30s, () => tallies(tab)[3] > 0)
+  look_after(tab, 500ms)
+  expect any x in -230..0 by 10 { seen_at(tab, F64(x), 0.0) == :teal }
+  expect seen_at(tab, 230.0, 0.0) == :dark
 }

@@ -62,7 +62,7 @@ pub fn Layout.move(edit self, magnet: MagnetId, to: Spot) {
   @spots[magnet] = to
 }
 
-// Puts one more magnet on a free spot near the middle, unless the table is full.
+// Puts one more magnet on a free spot, unless the table is full.
 pub fn Layout.add(edit self) {
   if @spots.size == most_magnets { return }
   for spot in spare_spots() {
@@ -73,10 +73,11 @@ pub fn Layout.add(edit self) {
   }
 }
 
-// A grid of spots, with those nearest the middle first.
+// A grid of spots, with those about 12 cm from the middle first. A magnet that stood right in the
+// middle would win nearly every bob.
 fn spare_spots() -> List<Spot> {
-  grid = List.filled_by(25, k => Spot { x: (k % 5 - 2) * 80, y: (k / 5 - 2) * 80 })
-  grid.sorted_by(spot => gap_squared(spot, Spot { x: 0, y: 0 }))
+  grid = List.filled_by(81, k => Spot { x: (k % 9 - 4) * 40, y: (4 - k / 9) * 40 })
+  grid.sorted_by(spot => (gap_squared(spot, Spot { x: 0, y: 0 }) - 120 * 120).abs())
 }
 
 // Takes away the newest magnet, unless too few would be left.

@@ -31,6 +31,13 @@ pub fn seen_at(tab: BrowserTab, x_mm: F64, y_mm: F64, canvas: Str = "#table") ->
   shade_of(tab.color_at(css(canvas), x, y))
 }
 
+// From 0 to 255.
+pub fn brightness_at(tab: BrowserTab, x_mm: F64, y_mm: F64) -> Int {
+  (x, y) = pixel_of(tab, x_mm, y_mm)
+  color = tab.color_at(css("#table"), x, y)
+  (color.r + color.g + color.b) / 3
+}
+
 pub type Shade = dark | pale | coral | gold | teal | violet | blue | other(TestColor)
 
 fn shade_of(color: TestColor) -> Shade {
@@ -55,4 +62,10 @@ pub fn tallies(tab: BrowserTab) -> List<Int> {
 pub fn point_to(tab: BrowserTab, x_mm: F64, y_mm: F64) {
   (x, y) = pixel_of(tab, x_mm, y_mm)
   tab.point_at(css("#table"), x, y)
+}
+
+pub fn click_at(tab: BrowserTab, x_mm: F64, y_mm: F64) {
+  point_to(tab, x_mm, y_mm)
+  tab.pointer_down()
+  tab.pointer_up()
 }

@@ -21,7 +21,7 @@ fn flight(bob: Bob, clock: F32) -> F32 {
 fn shade(magnet: MagnetId, bob: Bob, field: Field) -> Rgb {
   dye = dyes.color_of(magnet)
   lateness = smoothstep(2.5, 7, F32(bob.steps) * step_time * field.friction)
-  dye.mix(dye * dye * 0.2, lateness)
+  dye.mix(dye * dye * 0.2, min(lateness, 0.7))
 }
 
 fn stitch_color(bob: Bob, clock: F32, field: Field) -> Rgba {

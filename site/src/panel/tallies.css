@@ -1,4 +1,5 @@
-.tallies { display: grid; gap: 0.2rem; margin: 0; padding: 0; list-style: none; }
+/* Its height is fixed, so that adding a magnet doesn't move the button that was just pressed. */
+.tallies { display: grid; flex: none; align-content: space-between; height: 8.6rem; line-height: 1.15; margin: 0; padding: 0; list-style: none; }
 li { display: grid; grid-template-columns: 4.4rem 1fr 4.2rem; align-items: center; gap: 0.4rem; }
 b { grid-column: 3; color: var(--foreground); font-weight: 400; font-variant-numeric: tabular-nums; text-align: end; }
 .bar { height: 0.45rem; overflow: hidden; border-radius: 1rem; background: #ffffff12; }
