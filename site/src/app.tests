@@ -83,6 +83,11 @@ test "the map fills in from the magnets outward, and the tallies add up all alon
   [swinging, coral, gold, teal, _] = tallies(tab) else panic("there should be five rows")
   expect swinging == 0 and coral + gold + teal == 102_400
   expect coral > 25_000 and gold > 25_000 and (gold - teal).abs() < 50
+
+  // The tour finds a tangle in this real map, and dives into it.
+  tab.click("Tour by itself")
+  wait(6s)
+  expect tab.texts(css(".levels button")) == ["×1", "×8"]
 }
 
 test "the picture and the count go on after the GPU is lost" {

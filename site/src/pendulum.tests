@@ -58,6 +58,11 @@ test "a bob that races over a magnet isn't calm there" {
   expect Bob { at: vec2(0, -1), velocity: vec2(0.49, 0) }.calm_at(triangle()) == some(0)
 }
 
+test "a still bob is calm only within 2.5 cm of a magnet" {
+  expect Bob { at: vec2(0.87, 0.76) }.calm_at(triangle()) is none
+  expect Bob { at: vec2(0.87, 0.74) }.calm_at(triangle()) == some(1)
+}
+
 test "the force points down the slope of the potential" {
   (field, at) = (triangle(), random_bob(each(0..20)).at)
   nudge = each(vec2(0.01, 0), vec2(0, 0.01))
