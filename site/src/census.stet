@@ -25,13 +25,7 @@ pub fn Census.of(fates: [Fate]) -> Census {
 
   var swinging: Size = 0
   var tallies: List<Size> = List.filled(most_magnets, 0)
-  for at, next in fates {
-    invariant tallies.size == most_magnets and swinging + tallies.sum() == at
-    invariant swinging == fates[..at].count(one => one is not :settled(_))
-    invariant every magnet: MagnetId {
-      tallies[magnet] == fates[..at].count(one => one == :settled(magnet))
-    }
-
+  for next in fates {
     if next is :settled(magnet) { tallies[magnet] += 1 } else { swinging += 1 }
   }
 

@@ -25,6 +25,8 @@ pub type Layout { pub readonly spots: List<Spot> }
   }
 
 fn are_apart(a: Spot, b: Spot) -> Bool {
+  claim result == ((a.x - b.x) * (a.x - b.x) + (a.y - b.y) * (a.y - b.y) >= 70 * 70)
+
   // Two magnets that overlap, as they would within 4 cm each way, are never taken to be apart.
   claim if result { (a.x - b.x).abs() > 40 or (a.y - b.y).abs() > 40 }
 
