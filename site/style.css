@@ -24,7 +24,7 @@ section { display: grid; gap: 0.55rem; }
 #table { display: block; width: 100%; height: 100%; touch-action: none; cursor: crosshair; }
 #table:focus-visible { outline-offset: -2px; }
 #table.on-magnet { cursor: grab; }
-figure { position: absolute; right: 0.8rem; bottom: 0.8rem; width: 32vmin; margin: 0; overflow: hidden; border: 1px solid #ffffff40; border-radius: 10px; background: #0d1122; box-shadow: 0 4px 30px #000a; pointer-events: none; }
+figure { position: absolute; right: 0.8rem; bottom: 0.8rem; width: 32vmin; margin: 0; overflow: hidden; border: 1px solid #ffffff40; border-radius: 10px; background: #0d1122; box-shadow: 0 4px 30px #000a; }
 figure.absent { visibility: hidden; }
 figcaption { margin: 0; padding: 0.3rem; color: var(--foreground); font-size: 0.8rem; font-variant-numeric: tabular-nums; line-height: 1.25; text-align: center; }
 #inset { display: block; width: 100%; height: 32vmin; }
