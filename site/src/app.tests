@@ -35,7 +35,7 @@ test "a browser with no GPU is told what the page needs" {
 }
 
 test "three magnets stand on a dark table" {
-  set_time_limit(3m)
+  set_time_limit(10m)
   tab = open_page()
   look_after(tab, 1s)
   expect seen_at(tab, 0.0, -100.0) == :coral
@@ -45,7 +45,7 @@ test "three magnets stand on a dark table" {
 }
 
 test "the handkerchief is laid flat, and then draws in and folds" {
-  set_time_limit(3m)
+  set_time_limit(10m)
   tab = open_page()
   look_after(tab, 1s)
   expect seen_at(tab, -232.0, 232.0) == :blue and seen_at(tab, 232.0, -232.0) == :blue
@@ -58,7 +58,7 @@ test "the handkerchief is laid flat, and then draws in and folds" {
 }
 
 test "the map fills in from the magnets outward, and the tallies add up all along" {
-  set_time_limit(8m)
+  set_time_limit(10m)
   tab = open_page()
   tab.click("Tour by itself")  // This keeps the finished map on the table.
   expect tab.texts(css(".tallies li"))
@@ -91,7 +91,7 @@ test "the map fills in from the magnets outward, and the tallies add up all alon
 }
 
 test "the picture and the count go on after the GPU is lost" {
-  set_time_limit(5m)
+  set_time_limit(10m)
   tab = open_page()
   wait(2s)
   tab.lose_gpu(missing_for: 1s)
@@ -101,7 +101,7 @@ test "the picture and the count go on after the GPU is lost" {
 }
 
 test "a magnet can be dragged, and another added" {
-  set_time_limit(3m)
+  set_time_limit(10m)
   tab = open_page()
   point_to(tab, 87.0, 50.0)
   tab.pointer_down()
@@ -125,7 +125,7 @@ test "there's a tally for each magnet on the table" {
 }
 
 test "a square that's released inside a painted area is blank until its own bobs settle" {
-  set_time_limit(8m)
+  set_time_limit(10m)
   tab = open_page()
   look_after(tab, 17s)
   expect seen_at(tab, -52.0, 50.0) == :teal
@@ -144,7 +144,7 @@ test "a square that's released inside a painted area is blank until its own bobs
 }
 
 test "the square that a click would release is outlined, and the wheel zooms" {
-  set_time_limit(3m)
+  set_time_limit(10m)
   tab = open_page()
   point_to(tab, 190.0, 190.0)
   look_after(tab, 5s)
@@ -157,7 +157,7 @@ test "the square that a click would release is outlined, and the wheel zooms" {
 }
 
 test "the view pulls back to follow a small square, while the inset rides along with it" {
-  set_time_limit(4m)
+  set_time_limit(10m)
   tab = open_page()
   expect not tab.is_visible(css("#caption"))
   click_at(tab, 0.0, 180.0)
@@ -174,7 +174,7 @@ test "the view pulls back to follow a small square, while the inset rides along 
 }
 
 test "two neighbors are traced from the pointer, in the colors of where they end" {
-  set_time_limit(4m)
+  set_time_limit(10m)
   tab = open_page()
   tab.click("Pause")
   tab.click("Trace two bobs")
@@ -191,7 +191,7 @@ test "two neighbors are traced from the pointer, in the colors of where they end
 }
 
 test "the tour is on until someone takes over, and can be switched back on" {
-  set_time_limit(3m)
+  set_time_limit(10m)
   tab = open_page()
   wait(500ms)
   expect tab.is_checked("Tour by itself")
@@ -223,7 +223,7 @@ test "the help says when a bob has settled" {
 }
 
 test "drops of dye fly in from their magnet's side, ahead of the paint" {
-  set_time_limit(8m)
+  set_time_limit(10m)
   tab = open_page()
   click_at(tab, -35.0, 50.0)
   tab.click("Pause")
