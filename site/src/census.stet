@@ -16,12 +16,17 @@ pub fn Census.all_swinging(released: Size) -> Census {
   Census { released, swinging: released, tallies: List.filled(most_magnets, 0) }
 }
 
+// Whether each figure is exactly the number of these fates that it stands for.
+pub spec fn Census.is_count_of(self, fates: [Fate]) -> Bool {
+  @released == fates.size
+    and @swinging == fates.count(one => one is not :settled(_))
+    and every magnet: MagnetId {
+      @tallies[magnet] == fates.count(one => one == :settled(magnet))
+    }
+}
+
 pub fn Census.of(fates: [Fate]) -> Census {
-  claim result.released == fates.size
-  claim result.swinging == fates.count(one => one is not :settled(_))
-  claim every magnet: MagnetId {
-    result.tallies[magnet] == fates.count(one => one == :settled(magnet))
-  }
+  claim result.is_count_of(fates)
 
   var swinging: Size = 0
   var tallies: List<Size> = List.filled(most_magnets, 0)

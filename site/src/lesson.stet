@@ -74,6 +74,12 @@ fn Lesson.wanted_backdrop_light(self) -> F32 {
 // Takes in the fates that were read back from the GPU. They arrive late, so they may be those of a
 // release that has been replaced.
 pub fn Lesson.record(edit self, release_id: Int, fates: [Fate]) {
+  claim if release_id == old @latest.id {
+    @latest.census.is_count_of(fates)
+  } else {
+    identical(self, old self)
+  }
+
   if release_id == @latest.id { @latest.record(fates) }
 }
 

@@ -33,9 +33,11 @@ pub type Release {
   scouts: Scouts,
   close_up_width: F64,
 }
-  claim @census.released == bob_count
+  claim @census.released == 102_400
 
 pub fn Release.new(id: Int, square: Square) -> Release {
+  claim result.id == id and result.census.swinging == 102_400
+
   Release {
     id,
     square,
@@ -48,6 +50,7 @@ pub fn Release.new(id: Int, square: Square) -> Release {
 // Counts the bobs. Once they've all settled, the clock only has to run until the last drop lands.
 pub fn Release.record(edit self, fates: [Fate]) {
   require fates.size == bob_count
+  claim @census.is_count_of(fates)
 
   @census = Census.of(fates)
   if @census.swinging == 0 { @end = min(@end, @clock + longest_flight) }
@@ -57,6 +60,8 @@ pub fn Release.record(edit self, fates: [Fate]) {
 pub fn Release.is_over(self) -> Bool { @clock >= @end }
 
 pub fn Release.advance(edit self, seconds: F64, field: Field) {
+  claim @census == old @census
+
   if @held_for < hold_seconds {
     @held_for += seconds
   } else {
