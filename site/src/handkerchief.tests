@@ -30,3 +30,24 @@ test "each bob swings just as it would alone" {
   expect cloth.bobs.at(30, 200) == alone
   expect Census.of(cloth.fates().items()) == Census.all_swinging(102_400)
 }
+
+test "a cloth that lies on a magnet settles on its 75th step, however the steps are dealt out" {
+  set_time_limit(2m)
+  var cloth = Handkerchief(Square { center: vec2(0.85, 0.49).to_f64(), width: 0.02 })
+  for step in [1, 1, 40, 74] { cloth.swing_to(u32(step), triangle()) }
+  expect cloth.fates().items().all(one => one == :lingering(1, 74))
+  cloth.swing_to(75, triangle())
+  expect cloth.fates().items().all(one => one == :settled(1))
+}
+
+test "each bob's fate is read back once, in rows" {
+  var cloth = Handkerchief(whole_table)
+  (odd_column, odd_row) = each((0, 0), (319, 2), (7, 319))
+  cloth.bobs.update((column, row, edit bob) => {
+    if column == odd_column and row == odd_row { bob.fate = :settled(2) }
+  })
+
+  var expected = List.filled(102_400, Fate.roaming)
+  expected[odd_row * 320 + odd_column] = :settled(2)
+  expect cloth.fates().items() == expected
+}

@@ -60,7 +60,19 @@ fn slant_distance(offset: Vec2) -> F32 {
 // `steps` counts how long it has swung, and stops when it settles.
 pub data Bob { at: Vec2, velocity: Vec2 = Vec2.zero(), fate: Fate = :roaming, steps: u32 = 0 }
 
+// The figures are written out, so that a slip in the constants above can't change the rule too.
+spec fn Bob.is_slow_and_close(self, field: Field, magnet: MagnetId) -> Bool {
+  magnet < field.count
+    and @velocity.length_squared() <= 0.5 * 0.5
+    and (field.magnets[magnet] - @at).length_squared() <= 0.25 * 0.25
+}
+
 fn Bob.calm_at(self, field: Field) -> MagnetId? {
+  claim if result is some(magnet) { @is_slow_and_close(field, magnet) }
+  claim if result is none {
+    every magnet: MagnetId { not @is_slow_and_close(field, magnet) }
+  }
+
   is_slow = @velocity.length_squared() <= calm_speed * calm_speed
   if not is_slow { return none }
   for k in 0..most_magnets {
@@ -74,6 +86,10 @@ fn Bob.calm_at(self, field: Field) -> MagnetId? {
 // Takes one step, unless it has settled. The new velocity is the one that moves the bob, since the
 // old one would give it a little energy at every step.
 pub fn Bob.swing(edit self, field: Field) {
+  // Each step is judged once, by where it leaves the bob.
+  claim @fate == (old @fate).after(@calm_at(field))
+  claim if old @fate is :settled(_) { identical(self, old self) }
+
   if @fate is :settled(_) { return }
   @velocity += (field.force(@at) - @velocity * field.friction) * step_time
   @at += @velocity * step_time
@@ -83,3 +99,57 @@ pub fn Bob.swing(edit self, field: Field) {
 
 // Where it was a part of a step ago, which lets slow motion be drawn smoothly.
 pub fn Bob.was_at(self, steps_ago: F32) -> Vec2 { @at - @velocity * (steps_ago * step_time) }
+
+// A bob that has been swung this many times.
+spec fn Bob.after_swings(self, field: Field, swings: Int) -> Bob {
+  if swings <= 0 { return self }
+  var bob = @after_swings(field, swings - 1)
+  bob.swing(field)
+  bob
+}
+
+// Whether it was calm at this magnet after each of the `steps` swings up to the one numbered `end`.
+spec fn Bob.has_stayed(self, field: Field, end: Int, magnet: MagnetId, steps: Int) -> Bool {
+  steps <= end and every at in end - steps + 1..=end {
+    @after_swings(field, at).calm_at(field) == some(magnet)
+  }
+}
+
+// On any table, swinging assigns a bob to a magnet only after 75 calm steps in a row there.
+pub proof fn swings_settle_only_after_a_stay(start: Bob, field: Field, end: Int) {
+  require start.fate == :roaming and end >= 0
+  claim match start.after_swings(field, end).fate {
+    :roaming => true
+    :lingering(magnet, steps) => start.has_stayed(field, end, magnet, steps)
+    :settled(magnet) => any at in 0..=end { start.has_stayed(field, at, magnet, 75) }
+  }
+
+  if end > 0 { swings_settle_only_after_a_stay(start, field, end - 1) }
+}
+
+// A swinging bob that makes such a stay is always assigned, and to that very magnet.
+pub proof fn every_swing_counts(start: Bob, field: Field, end: Int, magnet: MagnetId, steps: Int) {
+  require start.fate == :roaming and steps >= 1 and start.has_stayed(field, end, magnet, steps)
+  claim match start.after_swings(field, end).fate {
+    :roaming => false
+    :lingering(at, counted) => at == magnet and counted >= steps
+    :settled(at) => at == magnet
+  }
+
+  claim if steps >= 75 { start.after_swings(field, end).fate == :settled(magnet) }
+
+  stops_at_its_magnet(start, field, end)
+  if steps > 1 { every_swing_counts(start, field, end - 1, magnet, steps - 1) }
+}
+
+// An assigned bob is never found away from its magnet, or at one that isn't on the table.
+pub proof fn stops_at_its_magnet(start: Bob, field: Field, end: Int) {
+  require start.fate == :roaming
+
+  spec bob = start.after_swings(field, end)
+  claim if bob.fate is :settled(magnet) {
+    bob.calm_at(field) == some(magnet) and bob.is_slow_and_close(field, magnet)
+  }
+
+  if end > 0 { stops_at_its_magnet(start, field, end - 1) }
+}
