@@ -66,6 +66,9 @@ task play {
 action count_bobs(release_id: Int, fates: gpu.Buffer<Fate>) {
   skip if running
 
+  // Another release may have become the latest during the wait.
+  claim before Lesson.record(_, credited) { credited == release_id }
+
   counted = await fates.read()
   @lesson.record(release_id, counted)
   await sleep(150ms)

@@ -24,7 +24,7 @@ fn Touch.on_table(self, lesson: Lesson) -> Point { @lens(lesson).to_table(@at).t
 
 fn Touch.magnet(self, lesson: Lesson) -> MagnetId? {
   (lens, field) = (@lens(lesson), lesson.field())
-  found = field.magnets[..lesson.layout.spots.size].find_where(magnet => {
+  found = field.magnets[..lesson.layout().spots.size].find_where(magnet => {
     (lens.to_picture(magnet) - @at).length() <= lens.magnet_radius() + grab_slack
   })
 

@@ -15,7 +15,7 @@ test "a magnet follows the pointer, and the bobs wait until it's let go" {
   hand.press(at(87.0, 50.0), lesson)
   hand.move(at(150.0, -20.0), edit lesson)
   for _ in 0..50 { lesson.advance(0.1) }
-  expect lesson.layout.spots[1] == Spot { x: 150, y: -20 } and lesson.latest.clock == 0.0
+  expect lesson.layout().spots[1] == Spot { x: 150, y: -20 } and lesson.latest.clock == 0.0
 
   if each(true, false) {
     hand.lift(at(150.0, -20.0), edit lesson)
@@ -53,5 +53,5 @@ test "a pinch zooms, and neither releases a square nor moves the magnet under a 
   hand.lift(at(137.0, 50.0, id: 1), edit lesson)
   hand.lift(at(37.0, 50.0, id: 2), edit lesson)
   expect lesson.camera.in_view.width == 2.4
-  expect lesson.latest.id == 0 and lesson.layout == Lesson().layout
+  expect lesson.latest.id == 0 and lesson.layout() == Lesson().layout()
 }

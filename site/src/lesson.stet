@@ -4,9 +4,10 @@ import ./camera { Camera }
 import ./fate { Fate, MagnetId }
 import ./layout { Layout, Spot }
 import ./pair { Pair }
-import ./pendulum { Field, Friction, usual_friction }
+import ./pendulum { Field, Friction }
 import ./presets { Preset }
 import ./release { Release }
+import ./rig { Rig }
 import ./square { Point, Square, whole_table }
 import ./tool { Tool }
 
@@ -19,8 +20,6 @@ type Aim = following | visiting(Square) | free
 // `earlier` has the wider releases that the latest lies in, with the widest first, and
 // `backdrop_light` is how brightly their maps are shown.
 pub type Lesson {
-  pub readonly layout: Layout,
-  pub readonly friction: Friction = usual_friction,
   pub readonly latest: Release,
   earlier: List<Release> = [],
   pub readonly camera: Camera,
@@ -32,12 +31,32 @@ pub type Lesson {
   pub is_paused: Bool = false,
   is_sliding_magnet: Bool = false,
 }
+  // Every map that's kept was made on the table as it stands now.
+  claim every wider in @earlier { identical(wider.rig, @latest.rig) and wider.id < @latest.id }
+  // An id is never used again for other bobs, and a new release inherits no count.
+  claim every method {
+    @latest.is_same_as(old @latest)
+      or (@latest.id > old @latest.id and @latest.census.swinging == 102_400)
+  }
+  // A change to the table leaves no older map or trace behind.
+  claim every method {
+    identical(@latest.rig, old @latest.rig) or (@earlier.is_empty() and @pair is none)
+  }
+  // Only a count of its fates changes a release's figures.
+  claim every method except [record] {
+    if @latest.id == old @latest.id { @latest.census == old @latest.census }
+  }
 
 pub fn Lesson.new() -> Lesson {
-  Lesson { layout: Preset.triangle.layout(), latest: Release(0, whole_table), camera: Camera() }
+  Lesson { latest: Release(0, Preset.triangle.rig(), whole_table), camera: Camera() }
 }
 
-pub fn Lesson.field(self) -> Field { Field(@layout, @friction) }
+// The table is the latest release's own, so it can't be changed without making another.
+pub fn Lesson.layout(self) -> read Layout { @latest.rig.layout }
+
+pub fn Lesson.friction(self) -> Friction { @latest.rig.friction }
+
+pub fn Lesson.field(self) -> Field { @latest.rig.field() }
 
 pub fn Lesson.releases(self) -> List<Release> { @earlier + [@latest] }
 
@@ -49,14 +68,13 @@ pub fn Lesson.advance(edit self, seconds: F64) {
 
   if @is_paused { return }
   @seconds_traced += seconds
-  field = @field()
-  @latest.advance(seconds, field)
-  for edit wider in @earlier { wider.advance(seconds, field) }
+  @latest.advance(seconds)
+  for edit wider in @earlier { wider.advance(seconds) }
 }
 
 // Whether the camera has pulled back from a small square, to watch its cloth cross the table.
 pub fn Lesson.is_chasing(self) -> Bool {
-  @aim == :following and @latest.square != whole_table and @latest.is_traveling(@field())
+  @aim == :following and @latest.square != whole_table and @latest.is_traveling()
 }
 
 fn Lesson.camera_goal(self) -> Square? {
@@ -89,20 +107,31 @@ pub fn Lesson.record(edit self, release_id: Int, fates: [Fate]) {
 pub fn Lesson.release(edit self, wanted: Square) {
   fitted = wanted.fitted()
   fresh = if fitted.magnification() < 1.5 { whole_table } else { fitted }
+  @watch_afresh()
   @earlier = @releases().filter(wider => {
     wider.square.width >= fresh.width * 1.5 and wider.square.contains(fresh.center)
   })
 
+  @latest = Release(@latest.id + 1, @latest.rig, fresh)
+}
+
+// Gets ready to follow the next release.
+fn Lesson.watch_afresh(edit self) {
   // The map that was being looked at joins the backdrop, and fades from its full brightness.
   if not @is_chasing() { @backdrop_light = 1 }
-  @latest = Release(@latest.id + 1, fresh)
   (@aim, @is_paused, @pair) = (:following, false, none)
 }
 
 pub fn Lesson.release_in_view(edit self) { @release(@camera.in_view) }
 
+pub fn Lesson.start_over(edit self) { @start_over_on(@latest.rig) }
+
 // Wipes every map, and lays a handkerchief over the whole table.
-pub fn Lesson.start_over(edit self) { @release(whole_table) }
+fn Lesson.start_over_on(edit self, take rig: Rig) {
+  @watch_afresh()
+  @earlier = []
+  @latest = Release(@latest.id + 1, rig, whole_table)
+}
 
 // The square that a click at this point would release.
 pub fn Lesson.square_at(self, point: Point) -> Square {
@@ -138,31 +167,26 @@ pub fn Lesson.sit_back(edit self) {
 // ## Setting up the table
 // A map is only true of the table that it was made on, so each of these starts over.
 
-pub fn Lesson.arrange(edit self, preset: Preset) {
-  (@layout, @friction) = (preset.layout(), preset.friction)
-  @start_over()
-}
+pub fn Lesson.arrange(edit self, preset: Preset) { @start_over_on(preset.rig()) }
 
-pub fn Lesson.add_magnet(edit self) {
-  @layout.add()
-  @start_over()
-}
+pub fn Lesson.add_magnet(edit self) { @rearrange((edit layout) => layout.add()) }
 
-pub fn Lesson.remove_magnet(edit self) {
-  @layout.remove()
-  @start_over()
-}
+pub fn Lesson.remove_magnet(edit self) { @rearrange((edit layout) => layout.remove()) }
 
 pub fn Lesson.set_friction(edit self, friction: Friction) {
-  @friction = friction
-  @start_over()
+  @start_over_on(Rig(@layout(), friction))
 }
 
 // The new handkerchief is held back until `drop_magnet`.
 pub fn Lesson.slide_magnet(edit self, magnet: MagnetId, to: Spot) {
-  if not @is_sliding_magnet { @start_over() }
+  @rearrange((edit layout) => layout.move(magnet, to))
   @is_sliding_magnet = true
-  @layout.move(magnet, to)
 }
 
 pub fn Lesson.drop_magnet(edit self) { @is_sliding_magnet = false }
+
+fn Lesson.rearrange(edit self, change: fn(edit Layout)) {
+  var changed: Layout = copy @layout()
+  change(edit changed)
+  @start_over_on(Rig(changed, @friction()))
+}

@@ -59,3 +59,25 @@ test "an earlier release swings on" {
   run_for(edit lesson, 3)
   expect lesson.earlier[0].clock > 0.0
 }
+
+test "a count from partway through a drag isn't credited to the table that the drag ends on" {
+  var lesson = Lesson()
+  lesson.slide_magnet(0, Spot { x: 0, y: -150 })
+  midway = lesson.latest.id
+  lesson.slide_magnet(0, Spot { x: 0, y: -200 })
+  lesson.drop_magnet()
+  lesson.record(midway, all_at_gold())
+  expect lesson.layout().spots[0].y == -200 and lesson.latest.census.swinging == 102_400
+}
+
+test "the magnets and the friction are each kept when the other changes, or a square is released" {
+  var lesson = Lesson()
+  lesson.arrange(:row)
+  lesson.set_friction(25)
+  lesson.remove_magnet()
+  lesson.release(patch(1, 0.6))
+  lesson.start_over()
+  field = lesson.field()
+  expect field.count == 2 and field.magnets[..2] == [vec2(-1.2, 0), vec2(0, 0)]
+  expect field.friction == 0.25
+}

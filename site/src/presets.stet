@@ -2,6 +2,7 @@
 import math { tau }
 import ./layout { Layout, Spot }
 import ./pendulum { Friction, usual_friction }
+import ./rig { Rig }
 
 // An arrangement that makes a busier map gets more friction, to keep that readable.
 pub table Preset | label: Str | friction: Friction {
@@ -11,6 +12,8 @@ pub table Preset | label: Str | friction: Friction {
   star           | "Star"     | 21
   scatter        | "Scatter"  | 20
 }
+
+pub fn Preset.rig(self) -> Rig { Rig(@layout(), @friction) }
 
 pub fn Preset.layout(self) -> Layout {
   spots: List<Spot> = match self {

@@ -2,7 +2,8 @@
 import shading { smoothstep }
 import ./census { Census }
 import ./fate { Fate }
-import ./pendulum { Field, step_time }
+import ./pendulum { step_time }
+import ./rig { Rig }
 import ./scouts { Scouts }
 import ./square { Point, Square, bob_count }
 import ./tangles
@@ -24,6 +25,7 @@ const longest_flight = flight_seconds * top_steps_per_second + 2.0
 // `tangle` is the most tangled place in its map, once that's finished.
 pub type Release {
   pub readonly id: Int,
+  pub readonly rig: Rig,
   pub readonly square: Square,
   pub readonly census: Census,
   pub readonly clock: F64 = 0.0,
@@ -34,12 +36,20 @@ pub type Release {
   close_up_width: F64,
 }
   claim @census.released == 102_400
+  // It stays on the table where it was laid down.
+  claim every method { @is_same_as(old self) }
 
-pub fn Release.new(id: Int, square: Square) -> Release {
-  claim result.id == id and result.census.swinging == 102_400
+// Whether these are one release, perhaps at different moments.
+pub spec fn Release.is_same_as(self, other: Release) -> Bool {
+  @id == other.id and identical(@rig, other.rig) and identical(@square, other.square)
+}
+
+pub fn Release.new(id: Int, take rig: Rig, square: Square) -> Release {
+  claim result.id == id and identical(result.rig, rig) and result.census.swinging == 102_400
 
   Release {
     id,
+    rig,
     square,
     census: Census.all_swinging(bob_count),
     scouts: Scouts(square),
@@ -59,14 +69,14 @@ pub fn Release.record(edit self, fates: [Fate]) {
 
 pub fn Release.is_over(self) -> Bool { @clock >= @end }
 
-pub fn Release.advance(edit self, seconds: F64, field: Field) {
+pub fn Release.advance(edit self, seconds: F64) {
   claim @census == old @census
 
   if @held_for < hold_seconds {
     @held_for += seconds
   } else {
     @clock = min(@clock + @pace() * seconds, @end)
-    @scouts.swing_to(@steps_due(), field)
+    @scouts.swing_to(@steps_due(), @rig.field())
   }
 
   // The close-up widens as fast as the cloth does, but narrows slowly, so that it doesn't throb.
@@ -91,8 +101,8 @@ pub fn Release.presence(self) -> F32 { F32(min(0.1 + @held_for * 2.0, 1.0)) }
 pub fn Release.steps_ahead(self) -> F32 { F32(max(F64(@steps_due()) - @clock, 0.0)) }
 
 // Whether the cloth is out on its wide swings, between being let go and starting to settle.
-pub fn Release.is_traveling(self, field: Field) -> Bool {
-  energy_spent = F32(@clock) * step_time * field.friction
+pub fn Release.is_traveling(self) -> Bool {
+  energy_spent = F32(@clock) * step_time * @rig.field().friction
   @clock > 0.0 and energy_spent < 2.7 and @census.settled_share() < 0.01
 }
 

@@ -1,15 +1,15 @@
 import vectors { vec2 }
-import ./pendulum { Bob, usual_friction }
+import ./pendulum { Bob }
 import ./presets { Preset }
 
-fn triangle() -> Field { Field(Preset.triangle.layout(), usual_friction) }
+fn triangle() -> Rig { Preset.triangle.rig() }
 
 fn run_for(edit release: Release, seconds: Int) {
-  for _ in 0..seconds * 50 { release.advance(0.02, triangle()) }
+  for _ in 0..seconds * 50 { release.advance(0.02) }
 }
 
 test "a release is held still at first, then swings, and at last stops" {
-  var release = Release(0, square.whole_table)
+  var release = Release(0, triangle(), square.whole_table)
   run_for(edit release, 1)
   expect release.steps_due() == 0
   run_for(edit release, 1)
@@ -19,7 +19,7 @@ test "a release is held still at first, then swings, and at last stops" {
 }
 
 test "a release is over soon after its last bob settles" {
-  var release = Release(0, square.whole_table)
+  var release = Release(0, triangle(), square.whole_table)
   run_for(edit release, 15)
   release.record(List.filled(bob_count, Fate.settled(0)))
   run_for(edit release, 1)
@@ -29,10 +29,10 @@ test "a release is over soon after its last bob settles" {
 }
 
 test "the close-up stays tight on a tiny square as it crosses the table" {
-  var release = Release(0, Square { center: vec2(1.5, -2.0), width: 0.002 })
+  var release = Release(0, triangle(), Square { center: vec2(1.5, -2.0), width: 0.002 })
   run_for(edit release, 7)
   var middle = Bob { at: release.square.center.to_f32() }
-  for _ in 0..release.steps_due() { middle.swing(triangle()) }
+  for _ in 0..release.steps_due() { middle.swing(triangle().field()) }
   expect (middle.at.to_f64() - release.square.center).length() > 1.0
   expect release.close_up().contains(middle.was_at(release.steps_ahead()).to_f64())
   expect release.close_up().width < 0.05

@@ -5,7 +5,7 @@ import graphics { Grid }
 import ./fate { Fate }
 import ./handkerchief { Handkerchief }
 import ./lesson { Lesson }
-import ./pendulum { Bob, Field }
+import ./pendulum { Bob }
 import ./release { Release }
 
 // A browser gives up on a GPU that's kept busy for too long at once.
@@ -19,16 +19,19 @@ pub fn Stage.new() -> Stage { Stage { handkerchiefs: Map() } }
 pub fn Stage.catch_up(edit self, lesson: Lesson) {
   releases = lesson.releases()
   @handkerchiefs.retain((id, _) => releases.any(release => release.id == id))
-  for release in releases { @swing(release, lesson.field()) }
+  for release in releases { @swing(release) }
 }
 
-fn Stage.swing(edit self, release: Release, field: Field) {
+fn Stage.swing(edit self, release: Release) {
   if not @handkerchiefs.has(release.id) {
     @handkerchiefs[release.id] = Handkerchief(release.square)
   }
 
   if edit @handkerchiefs.get(release.id) is some(swinging) {
-    swinging.swing_to(min(release.steps_due(), swinging.steps + most_steps_a_frame), field)
+    swinging.swing_to(
+      min(release.steps_due(), swinging.steps + most_steps_a_frame),
+      release.rig.field(),
+    )
   }
 }
 

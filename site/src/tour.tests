@@ -25,14 +25,14 @@ test "the tour dives twice, and then rearranges the magnets" {
     expect lesson.latest.square.magnification().round() == expected
   }
 
-  expect lesson.layout == Preset.cross.layout() and lesson.friction == 20
+  expect lesson.layout() == Preset.cross.layout() and lesson.friction() == 20
 }
 
 test "the tour doesn't dive into a plain map" {
   var tour = Tour(), lesson = Lesson()
   tour.switch(true, edit lesson)
   finish(edit tour, edit lesson, List.filled(102_400, Fate.settled(0)))
-  expect lesson.latest.square == whole_table and lesson.layout == Preset.cross.layout()
+  expect lesson.latest.square == whole_table and lesson.layout() == Preset.cross.layout()
 }
 
 test "the tour stops when someone takes over" {

@@ -7,7 +7,7 @@ import ../pendulum { least_friction, most_friction }
 import ../presets { Preset }
 
 pub view Setup(edit lesson: Lesson) {
-  live layout = @lesson.layout
+  live layout = @lesson.layout()
   live count = @layout.spots.size
 
   <section>
@@ -43,7 +43,7 @@ pub view Setup(edit lesson: Lesson) {
         type="range"
         min={least_friction}
         max={most_friction}
-        value={@lesson.friction}
+        value={@lesson.friction()}
         on.input={@lesson.set_friction(value)}
       />
     </label>
