@@ -1,19 +1,23 @@
 // A head count of one release: how many bobs each magnet has, and how many are still swinging.
 import ./fate { Fate, MagnetId, most_magnets }
 
+pub type MagnetCount = Size where it <= most_magnets
+
+// It has one tally for each magnet on the table, so no bob can be in a tally that isn't shown.
 pub type Census {
   pub readonly released: Size,
   pub readonly swinging: Size,
   pub readonly tallies: List<Size>,
-} where tallies.size == most_magnets
+} where tallies.size <= most_magnets
   // No bob is ever lost or counted twice.
   claim @swinging + @tallies.sum() == @released
 
 // The count at the moment of release.
-pub fn Census.all_swinging(released: Size) -> Census {
+pub fn Census.all_swinging(released: Size, magnets: MagnetCount) -> Census {
   claim result.released == released and result.swinging == released
+  claim result.tallies.size == magnets
 
-  Census { released, swinging: released, tallies: List.filled(most_magnets, 0) }
+  Census { released, swinging: released, tallies: List.filled(magnets, 0) }
 }
 
 // Whether each figure is exactly the number of these fates that it stands for.
@@ -21,15 +25,16 @@ pub spec fn Census.is_count_of(self, fates: [Fate]) -> Bool {
   @released == fates.size
     and @swinging == fates.count(one => one is not :settled(_))
     and every magnet: MagnetId {
-      @tallies[magnet] == fates.count(one => one == :settled(magnet))
+      (@tallies.get(magnet) else 0) == fates.count(one => one == :settled(magnet))
     }
 }
 
-pub fn Census.of(fates: [Fate]) -> Census {
-  claim result.is_count_of(fates)
+// This panics if a bob has settled at a magnet that isn't on the table.
+pub fn Census.of(fates: [Fate], magnets: MagnetCount) -> Census {
+  claim result.is_count_of(fates) and result.tallies.size == magnets
 
   var swinging: Size = 0
-  var tallies: List<Size> = List.filled(most_magnets, 0)
+  var tallies: List<Size> = List.filled(magnets, 0)
   for next in fates {
     if next is :settled(magnet) { tallies[magnet] += 1 } else { swinging += 1 }
   }

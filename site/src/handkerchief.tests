@@ -28,7 +28,7 @@ test "each bob swings just as it would alone" {
   for step in [2, 5, 3] { cloth.swing_to(u32(step), triangle()) }
   for _ in 0..5 { alone.swing(triangle()) }
   expect cloth.bobs.at(30, 200) == alone
-  expect Census.of(cloth.fates().items()) == Census.all_swinging(102_400)
+  expect Census.of(cloth.fates().items(), 3) == Census.all_swinging(102_400, 3)
 }
 
 test "a cloth that lies on a magnet settles on its 75th step, however the steps are dealt out" {

@@ -36,6 +36,7 @@ pub type Release {
   close_up_width: F64,
 }
   claim @census.released == 102_400
+  claim @census.tallies.size == @rig.layout.spots.size
   // It stays on the table where it was laid down.
   claim every method { @is_same_as(old self) }
 
@@ -51,7 +52,7 @@ pub fn Release.new(id: Int, take rig: Rig, square: Square) -> Release {
     id,
     rig,
     square,
-    census: Census.all_swinging(bob_count),
+    census: Census.all_swinging(bob_count, rig.layout.spots.size),
     scouts: Scouts(square),
     close_up_width: square.width,
   }
@@ -62,7 +63,7 @@ pub fn Release.record(edit self, fates: [Fate]) {
   require fates.size == bob_count
   claim @census.is_count_of(fates)
 
-  @census = Census.of(fates)
+  @census = Census.of(fates, @rig.layout.spots.size)
   if @census.swinging == 0 { @end = min(@end, @clock + longest_flight) }
   if @census.swinging == 0 or @clock >= last_step { @tangle = tangles.most_tangled(@square, fates) }
 }

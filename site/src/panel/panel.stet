@@ -16,7 +16,7 @@ pub view Panel(edit lesson: Lesson, children: view()) {
         "spot where it started in its magnet’s color."
       </p>
     </header>
-    <Tallies census={@lesson.latest.census} magnet_count={@lesson.layout().spots.size}/>
+    <Tallies census={@lesson.latest.census}/>
     <div class="row">
       <button class="primary" on.click={@lesson.release_in_view()}>"Release here"</button>
       <button on.click={@lesson.start_over()}>"Start over"</button>

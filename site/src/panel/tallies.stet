@@ -2,18 +2,12 @@
 import ../census { Census }
 import ../dyes { dyes }
 
-pub view Tallies(census: Census, magnet_count: Size) {
+pub view Tallies(census: Census) {
   <ul class="tallies" aria-label="Where the bobs are">
     <Tally name="Swinging" count={census.swinging} total={census.released} hex={0x9aa6cf}/>
-    for magnet, dye in dyes key magnet {
-      if magnet < magnet_count {
-        <Tally
-          name={dye.name}
-          count={census.tallies[magnet]}
-          total={census.released}
-          hex={dye.hex}
-        />
-      }
+    for magnet, count in census.tallies key magnet {
+      dye = dyes[magnet]
+      <Tally name={dye.name} count={count} total={census.released} hex={dye.hex}/>
     }
     <li class="total"><span>"Released "</span><b>{census.released.with_commas()}</b></li>
   </ul>
