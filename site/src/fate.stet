@@ -1,5 +1,6 @@
-// When a bob counts as settled. At each step the bob is either calm at one magnet, which means slow
-// and close to it, or it isn't. Only a long enough unbroken stay assigns it to that magnet.
+// When a bob counts as settled. At each step the bob is either calm at one magnet, which means
+// slow, close to it and trapped there, or it isn't. Only a long enough unbroken stay assigns it to
+// that magnet.
 
 pub const most_magnets = 6
 

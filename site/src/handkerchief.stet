@@ -27,7 +27,8 @@ pub fn Handkerchief.swing_to(edit self, step: u32, field: Field) {
   owed = step - @steps
   @bobs.update((_, _, edit bob) => {
     if bob.fate is :settled(_) { return }
-    for _ in 0..owed { bob.swing(field) }
+    local = field.local_copy()
+    for _ in 0..owed { bob.swing(local) }
   })
 
   @steps = step

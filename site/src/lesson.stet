@@ -56,7 +56,7 @@ pub fn Lesson.layout(self) -> read Layout { @latest.rig.layout }
 
 pub fn Lesson.friction(self) -> Friction { @latest.rig.friction }
 
-pub fn Lesson.field(self) -> Field { @latest.rig.field() }
+pub fn Lesson.field(self) -> Field { @latest.rig.field }
 
 pub fn Lesson.releases(self) -> List<Release> { @earlier + [@latest] }
 

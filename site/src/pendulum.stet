@@ -4,6 +4,7 @@
 import shading { Vec2, sqrt, vec2 }
 import ./fate { Fate, MagnetId, most_magnets }
 import ./layout { Layout }
+import ./well { Well }
 
 pub const mm_per_unit = 100.0
 pub const step_time: F32 = 0.02
@@ -11,7 +12,7 @@ pub const step_time: F32 = 0.02
 const gravity: F32 = 0.5
 const magnet_depth: F32 = 0.3
 
-// A bob is calm if it's at least this slow, and this close to a magnet.
+// A bob is calm if it's at least this slow and this close to a magnet, and is trapped there.
 const calm_speed: F32 = 0.5
 const calm_distance: F32 = 0.25
 
@@ -23,22 +24,55 @@ pub type Friction = Int where least_friction <= it <= most_friction
 pub const usual_friction: Friction = 15
 
 // All that acts on a bob. Only the first `count` magnets are on the table.
-pub data Field { magnets: [Vec2; most_magnets], count: u32, friction: F32 }
+pub data Field {
+  magnets: [Vec2; most_magnets],
+  wells: [Well; most_magnets],
+  count: u32,
+  friction: F32,
+}
 
+// Finding the wells is too slow to do on every frame, so keep the result.
 pub fn Field.new(layout: Layout, friction: Friction) -> Field {
   var magnets = [Vec2.zero(); most_magnets]
   for k, spot in layout.spots { magnets[k] = vec2(F32(spot.x), F32(spot.y)) / mm_per_unit }
-  Field { magnets, count: u32(layout.spots.size), friction: F32(friction) / 100 }
+  var wells = [Well {}; most_magnets]
+  bare = Field { magnets, wells, count: u32(layout.spots.size), friction: F32(friction) / 100 }
+  for k in 0..layout.spots.size {
+    wells[k] = Well.around(magnets[k], calm_distance, at => bare.potential(at))
+  }
+
+  Field { ..bare, wells }
+}
+
+// A shader keeps its own copy of the magnets in registers, and needn't fetch them at every step.
+pub fn Field.local_copy(self) -> Field {
+  claim identical(result, self)
+
+  var magnets = [Vec2.zero(); most_magnets]
+  for k in 0..most_magnets { magnets[k] = @magnets[k] }
+  Field { ..self, magnets }
 }
 
 // The energy of a bob that's held still here.
-pub fn Field.potential(self, at: Vec2) -> F32 {
-  var energy = gravity * at.length_squared() / 2
+pub fn Field.potential(self, at: Vec2) -> F32 { @survey(at).potential }
+
+// `close_to` is the magnet that's near enough to be calm at, if any is, and `offset` is from there.
+data Survey { potential: F32, close_to: MagnetId? = none, offset: Vec2 = Vec2.zero() }
+
+// Each step needs all of these, so they share one pass over the magnets.
+fn Field.survey(self, at: Vec2) -> Survey {
+  var found = Survey { potential: gravity * at.length_squared() / 2 }
   for k in 0..most_magnets {
-    if u32(k) < @count { energy -= 1 / slant_distance(@magnets[k] - at) }
+    if u32(k) < @count {
+      offset = at - @magnets[k]
+      found.potential -= 1 / slant_distance(offset)
+      if offset.length_squared() <= calm_distance * calm_distance {
+        (found.close_to, found.offset) = (u32(k), offset)
+      }
+    }
   }
 
-  energy
+  found
 }
 
 fn Field.force(self, at: Vec2) -> Vec2 {
@@ -64,23 +98,33 @@ pub data Bob { at: Vec2, velocity: Vec2 = Vec2.zero(), fate: Fate = :roaming, st
 spec fn Bob.is_slow_and_close(self, field: Field, magnet: MagnetId) -> Bool {
   magnet < field.count
     and @velocity.length_squared() <= 0.5 * 0.5
-    and (field.magnets[magnet] - @at).length_squared() <= 0.25 * 0.25
+    and (@at - field.magnets[magnet]).length_squared() <= 0.25 * 0.25
+}
+
+// Whether it has too little energy left to get away from this magnet.
+spec fn Bob.is_trapped(self, field: Field, magnet: MagnetId) -> Bool {
+  energy = field.potential(@at) + @velocity.length_squared() / 2
+  field.wells[magnet].holds(@at - field.magnets[magnet], energy)
 }
 
 fn Bob.calm_at(self, field: Field) -> MagnetId? {
-  claim if result is some(magnet) { @is_slow_and_close(field, magnet) }
-  claim if result is none {
-    every magnet: MagnetId { not @is_slow_and_close(field, magnet) }
+  claim if result is some(magnet) {
+    @is_slow_and_close(field, magnet) and @is_trapped(field, magnet)
+  }
+
+  // Nothing but its energy can keep a slow, close bob from being calm.
+  claim if result is none and (any magnet: MagnetId { @is_slow_and_close(field, magnet) }) {
+    any magnet: MagnetId {
+      @is_slow_and_close(field, magnet) and not @is_trapped(field, magnet)
+    }
   }
 
   is_slow = @velocity.length_squared() <= calm_speed * calm_speed
   if not is_slow { return none }
-  for k in 0..most_magnets {
-    is_close = (field.magnets[k] - @at).length_squared() <= calm_distance * calm_distance
-    if u32(k) < field.count and is_close { return u32(k) }
-  }
-
-  none
+  here = field.survey(@at)
+  magnet = try here.close_to
+  energy = here.potential + @velocity.length_squared() / 2
+  if field.wells[magnet].holds(here.offset, energy) { magnet } else { none }
 }
 
 // Takes one step, unless it has settled. The new velocity is the one that moves the bob, since the

@@ -1,4 +1,4 @@
-import shading { random }
+import shading { direction, random }
 import ./layout { Spot }
 import ./presets { Preset }
 
@@ -59,8 +59,16 @@ test "a bob that races over a magnet isn't calm there" {
 }
 
 test "a still bob is calm only within 2.5 cm of a magnet" {
-  expect Bob { at: vec2(0.87, 0.76) }.calm_at(triangle()) is none
-  expect Bob { at: vec2(0.87, 0.74) }.calm_at(triangle()) == some(1)
+  expect triangle().survey(vec2(0.87, 0.76)).close_to is none
+  expect triangle().survey(vec2(0.87, 0.74)).close_to == some(1)
+  expect Bob { at: vec2(0, -0.74) }.calm_at(triangle()) is none
+  expect Bob { at: vec2(0, -0.76) }.calm_at(triangle()) == some(0)
+}
+
+test "a slow bob isn't calm if it has the energy to swing out beyond 2.5 cm" {
+  bob = each(Bob { at: vec2(0, -1.24) }, Bob { at: vec2(0, -0.76), velocity: vec2(0, 0.4) })
+  expect triangle().survey(bob.at).close_to == some(0) and bob.calm_at(triangle()) is none
+  expect any steps in 1..60 { swung(bob, triangle(), steps).at.y > -0.75 }
 }
 
 test "the force points down the slope of the potential" {
@@ -68,4 +76,76 @@ test "the force points down the slope of the potential" {
   nudge = each(vec2(0.01, 0), vec2(0, 0.01))
   rise = field.potential(at + nudge) - field.potential(at - nudge)
   expect (rise + 2 * field.force(at).dot(nudge)).abs() < 0.0002
+}
+
+fn field_of(places: [(Int, Int)], friction: Friction) -> Field {
+  spots = places.map(((x, y)) => Spot { x, y })
+  Field(Layout.from_spots(spots) else panic("they're too close together"), friction)
+}
+
+test "a bob that creeps past one magnet is assigned to the one where it ends" {
+  crowded_row = field_of([(60, 0), (130, 0), (200, 0)], 15)
+  expect swung(Bob { at: vec2(2.1, 0) }, crowded_row, 4500).fate == :settled(1)
+
+  // The third magnet can hold a bob too, though only just.
+  expect swung(Bob { at: vec2(1.9, 0) }, crowded_row, 4500).fate == :settled(2)
+}
+
+// Each magnet is about as close as it can be to an earlier one, which then all but overpowers it.
+fn crowded_table(seed: Int) -> Field {
+  var spots: List<Spot> = [
+    Spot.nearest(F64(random(seed)) * 400.0 - 200.0, F64(random(seed + 1)) * 400.0 - 200.0),
+  ]
+  var attempt = seed + 2
+  while spots.size < 2 + seed % 5 {
+    neighbor = spots[attempt % spots.size]
+    away = (direction(random(attempt) * 6.283) * 71).to_f64()
+    more = spots + [Spot.nearest(F64(neighbor.x) + away.x, F64(neighbor.y) + away.y)]
+    if Layout.from_spots(more) is not none { spots = more }
+    attempt += 1
+  }
+
+  field_of(spots.map(spot => (spot.x, spot.y)), 10 + seed % 21)
+}
+
+// Compares a bob's fate with what becomes of a twin that's never stopped. The twin is judged only
+// by where it is, and not by the code that decides whether a bob is calm.
+fn is_fate_true(start: Vec2, field: Field) -> Bool {
+  bob = swung(Bob { at: start }, field, 4500)
+  magnet = bob.fate.resting_place()
+    else return field.magnets[..field.count].all(place => (place - bob.at).length() > 0.25)
+
+  var twin = copy bob
+  for _ in 0..1000 {
+    twin.fate = :roaming
+    twin.swing(field)
+    if (twin.at - field.magnets[magnet]).length() > 0.25 { return false }
+  }
+
+  true
+}
+
+fn check_fates(field: Field, seed: Int) {
+  for k in 0..30 {
+    anywhere = random_bob(seed + k).at
+    near_magnet = field.magnets[k % Int(field.count)] + anywhere / 8
+    for start in [anywhere, near_magnet] { expect is_fate_true(start, field) }
+  }
+}
+
+test "on a crowded table, a bob is assigned just if it would stay" (seed: u32) {
+  set_time_limit(2m)
+  check_fates(crowded_table(seed), seed)
+}
+
+test "on any table that dragging makes, a bob is assigned just if it would stay" (
+  preset: Preset,
+  moves: [(MagnetId, Spot)],
+  friction: Friction,
+  seed: u32,
+) {
+  set_time_limit(2m)
+  var magnets = preset.layout()
+  for (magnet, to) in moves { magnets.move(magnet, to) }
+  check_fates(Field(magnets, friction), seed)
 }

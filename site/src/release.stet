@@ -77,7 +77,7 @@ pub fn Release.advance(edit self, seconds: F64) {
     @held_for += seconds
   } else {
     @clock = min(@clock + @pace() * seconds, @end)
-    @scouts.swing_to(@steps_due(), @rig.field())
+    @scouts.swing_to(@steps_due(), @rig.field)
   }
 
   // The close-up widens as fast as the cloth does, but narrows slowly, so that it doesn't throb.
@@ -103,7 +103,7 @@ pub fn Release.steps_ahead(self) -> F32 { F32(max(F64(@steps_due()) - @clock, 0.
 
 // Whether the cloth is out on its wide swings, between being let go and starting to settle.
 pub fn Release.is_traveling(self) -> Bool {
-  energy_spent = F32(@clock) * step_time * @rig.field().friction
+  energy_spent = F32(@clock) * step_time * @rig.field.friction
   @clock > 0.0 and energy_spent < 2.7 and @census.settled_share() < 0.01
 }
 

@@ -32,7 +32,7 @@ test "the close-up stays tight on a tiny square as it crosses the table" {
   var release = Release(0, triangle(), Square { center: vec2(1.5, -2.0), width: 0.002 })
   run_for(edit release, 7)
   var middle = Bob { at: release.square.center.to_f32() }
-  for _ in 0..release.steps_due() { middle.swing(triangle().field()) }
+  for _ in 0..release.steps_due() { middle.swing(triangle().field) }
   expect (middle.at.to_f64() - release.square.center).length() > 1.0
   expect release.close_up().contains(middle.was_at(release.steps_ahead()).to_f64())
   expect release.close_up().width < 0.05

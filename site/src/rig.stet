@@ -2,8 +2,14 @@
 import ./layout { Layout }
 import ./pendulum { Field, Friction }
 
-pub data Rig { layout: Layout, friction: Friction }
+pub type Rig {
+  pub readonly layout: Layout,
+  pub readonly friction: Friction,
+  pub readonly field: Field,
+}
+  // What acts on the bobs is never out of date.
+  claim identical(@field, Field(@layout, @friction))
 
-pub fn Rig.new(layout: Layout, friction: Friction) -> Rig { Rig { layout, friction } }
-
-pub fn Rig.field(self) -> Field { Field(@layout, @friction) }
+pub fn Rig.new(layout: Layout, friction: Friction) -> Rig {
+  Rig { layout, friction, field: Field(layout, friction) }
+}

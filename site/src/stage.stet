@@ -30,7 +30,7 @@ fn Stage.swing(edit self, release: Release) {
   if edit @handkerchiefs.get(release.id) is some(swinging) {
     swinging.swing_to(
       min(release.steps_due(), swinging.steps + most_steps_a_frame),
-      release.rig.field(),
+      release.rig.field,
     )
   }
 }

@@ -13,8 +13,9 @@ pub view Help(on.close) {
       </p>
       <p>
         "A bob has settled once it has stayed slow, and within 2.5 cm of one magnet, for more than "
-        "a whole swing. Its starting point then takes that magnet’s color, in a deeper shade if it "
-        "was late. One that stops between the magnets paints nothing, and counts as swinging."
+        "a whole swing, with too little energy to get away. Its starting point then takes that "
+        "magnet’s color, in a deeper shade if it was late. One that stops between the magnets "
+        "paints nothing, and counts as swinging."
       </p>
       <p>
         "Scroll or pinch to zoom, and drag to look around. While the table has the focus, the "
