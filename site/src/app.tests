@@ -1,29 +1,38 @@
 import test_tabs { BrowserTab, becomes_true, css, open_tab, wait }
 import vectors { vec2 }
 import ./looking {
-  Shade, brightness_at, click_at, look_after, open_page, point_to, seen_at, tallies,
+  Shade, brightness_at, click_at, drag, look_after, open_page, point_to, seen_at, tallies,
 }
 
+import ./fate { MagnetId }
+import ./layout { Layout, Spot }
 import ./pair { Pair }
+import ./pendulum { Field }
 import ./square { whole_table }
 
 with test_tabs
 
-// Checks the picture against bobs that are swung on the CPU, and returns how many places it
-// checked. It passes over places near a border, where one pixel blends several stitches.
-fn check_map(tab: BrowserTab) -> Int {
-  var checked = 0
+// Checks the picture against bobs that are swung on the CPU, and returns where the ones that it
+// checked ended. It passes over the magnets, and places near a border, where one pixel blends
+// several stitches.
+fn check_map(tab: BrowserTab, field: Field) -> List<MagnetId?> {
+  var checked = List<MagnetId?>()
   for k in 0..144 {
     (x, y) = (F64(k % 12) * 40.0 - 215.0, F64(k / 12) * 40.0 - 230.0)
+    if field.magnets[..field.count].any(at => (at.to_f64() * 100.0 - vec2(x, y)).length() < 27.0) {
+      continue
+    }
+
     endings = List.filled_by(9, n => {
       start = vec2(x + F64(n % 3 - 1) * 1.5, y + F64(n / 3 - 1) * 1.5) / 100.0
-      Pair(whole_table, start, Lesson().field()).first.ending
+      Pair(whole_table, start, field).first.ending
     })
 
-    if endings[0] is some(magnet) and endings.all(ending => ending == endings[0]) {
-      if vec2(x, y).length() < 130.0 { continue }  // The magnets themselves are drawn here.
-      expect (x, y, seen_at(tab, x, y)) == (x, y, [Shade.coral, Shade.gold, Shade.teal][magnet])
-      checked += 1
+    if endings.all(ending => ending == endings[0]) {
+      expected =
+        endings[0].map(magnet => [Shade.coral, Shade.gold, Shade.teal][magnet]) else Shade.dark
+      expect (x, y, seen_at(tab, x, y)) == (x, y, expected)
+      checked.push(endings[0])
     }
   }
 
@@ -77,7 +86,7 @@ test "the map fills in from the magnets outward, and the tallies add up all alon
   expect seen_at(tab, 52.0, 30.0) == :gold
   expect seen_at(tab, -52.0, 30.0) == :teal
   expect seen_at(tab, -232.0, 232.0) != :dark
-  expect check_map(tab) >= 10
+  expect check_map(tab, Lesson().field()).size >= 25
 
   // Gold and Teal are mirror images, so they share the bobs equally.
   [swinging, coral, gold, teal, _] = tallies(tab) else panic("there should be five rows")
@@ -88,6 +97,28 @@ test "the map fills in from the magnets outward, and the tallies add up all alon
   tab.click("Tour by itself")
   wait(6s)
   expect tab.texts(css(".levels button")) == ["×1", "×8"]
+}
+
+test "a finished map is bare wherever a bob stopped between the magnets" {
+  set_time_limit(20m)
+  tab = open_page()
+  drag(tab, (0.0, -100.0), (0.0, -200.0))
+  drag(tab, (87.0, 50.0), (173.0, 100.0))
+  drag(tab, (-87.0, 50.0), (-173.0, 100.0))
+  look_after(tab, 50s)  // The clock has run out by then.
+
+  wide = Layout.from_spots([
+    Spot { x: 0, y: -200 },
+    Spot { x: 173, y: 100 },
+    Spot { x: -173, y: 100 },
+  ]) else panic("they're apart")
+  checked = check_map(tab, Field(wide, 15))
+  expect checked.count(ending => ending is none) >= 10
+  for magnet in 0..u32(3) { expect checked.count(ending => ending == some(magnet)) >= 10 }
+
+  // Those bobs are heaped in the middle, and still count as swinging.
+  expect seen_at(tab, 0.0, 0.0) == :pale
+  expect 21_000 < tallies(tab)[0] < 21_700 and tallies(tab)[..4].sum() == 102_400
 }
 
 test "the picture and the count go on after the GPU is lost" {
@@ -103,10 +134,7 @@ test "the picture and the count go on after the GPU is lost" {
 test "a magnet can be dragged, and another added" {
   set_time_limit(10m)
   tab = open_page()
-  point_to(tab, 87.0, 50.0)
-  tab.pointer_down()
-  point_to(tab, 165.0, -165.0)
-  tab.pointer_up()
+  drag(tab, (87.0, 50.0), (165.0, -165.0))
   tab.click("Add a magnet")
   tab.click("Pause")  // This keeps the cloth faint, since it has violet in it too.
   look_after(tab, 1s)

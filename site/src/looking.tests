@@ -69,3 +69,10 @@ pub fn click_at(tab: BrowserTab, x_mm: F64, y_mm: F64) {
   tab.pointer_down()
   tab.pointer_up()
 }
+
+pub fn drag(tab: BrowserTab, from_mm: (F64, F64), to_mm: (F64, F64)) {
+  point_to(tab, from_mm.0, from_mm.1)
+  tab.pointer_down()
+  point_to(tab, to_mm.0, to_mm.1)
+  tab.pointer_up()
+}

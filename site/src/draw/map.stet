@@ -25,6 +25,9 @@ fn shade(magnet: MagnetId, bob: Bob, field: Field) -> Rgb {
 }
 
 fn stitch_color(bob: Bob, clock: F32, field: Field) -> Rgba {
+  claim if bob.fate is not :settled(_) { identical(result, transparent) }
+  claim if bob.fate is :settled(_) and flight(bob, clock) >= 1 { result.a == 1 }
+
   :settled(magnet) = bob.fate else return transparent
   if flight(bob, clock) < 1 { transparent } else { shade(magnet, bob, field).opaque() }
 }

@@ -17,3 +17,15 @@ test "a stitch stays clear until its drop has landed" {
   expect stitch_color(bob, 120, triangle()) == transparent
   expect stitch_color(bob, 150, triangle()) == dyes.color_of(1).opaque()
 }
+
+test "a stitch takes the dye of its own magnet" (magnet: MagnetId) {
+  bob = Bob { at: Vec2.zero(), fate: :settled(magnet), steps: 100 }
+  expect stitch_color(bob, 150, triangle()) == dyes.color_of(magnet).opaque()
+}
+
+test "a bob that settles on the very last step is painted before the clock stops" {
+  var whole = Release(0, Preset.triangle.rig(), whole_table)
+  while not whole.is_over() { whole.advance(0.25) }
+  bob = Bob { at: Vec2.zero(), fate: :settled(0), steps: whole.steps_due() }
+  expect stitch_color(bob, F32(whole.clock), triangle()).a == 1
+}
