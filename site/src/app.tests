@@ -39,6 +39,16 @@ fn check_map(tab: BrowserTab, field: Field) -> List<MagnetId?> {
   checked
 }
 
+// The centers of the 6 cm squares that have a pale line along all four sides. It looks at the
+// middle of each block of 20 stitches, which are the places that the tour chooses among.
+fn outlined_squares(tab: BrowserTab) -> List<(F64, F64)> {
+  centers = List.filled_by(196, k => (F64(k % 14) * 30.0 - 194.25, F64(k / 14) * 30.0 - 194.25))
+  centers.filter(((x, y)) => [-20.0, 0.0, 20.0].all(along => {
+    sides = [(along, -30.0), (along, 30.0), (-30.0, along), (30.0, along)]
+    sides.all(((across, down)) => seen_at(tab, x + across, y + down) == :pale)
+  }))
+}
+
 test "a browser with no GPU is told what the page needs" {
   expect open_tab("/").is_visible("This page needs a browser that has WebGPU.")
 }
@@ -93,10 +103,18 @@ test "the map fills in from the magnets outward, and the tallies add up all alon
   expect swinging == 0 and coral + gold + teal == 102_400
   expect coral > 25_000 and gold > 25_000 and (gold - teal).abs() < 50
 
-  // The tour finds a tangle in this real map, and dives into it.
+  // The tour finds a tangle in this real map, and after a rest it outlines that one square.
   tab.click("Tour by itself")
-  wait(6s)
+  look_after(tab, 1s)
+  expect outlined_squares(tab).is_empty()
+  look_after(tab, 3s)
+  [(x, y)] = outlined_squares(tab) else panic("there should be one outline")
+  expect seen_at(tab, x, y) != :pale and tab.texts(css(".levels button")) == ["×1"]
+
+  // Then it dives, and the inset shows the fresh cloth where the outline was.
+  look_after(tab, 2s)
   expect tab.texts(css(".levels button")) == ["×1", "×8"]
+  expect seen_at(tab, x, y, canvas: "#inset") == :pale
 }
 
 test "a finished map is bare wherever a bob stopped between the magnets" {

@@ -48,3 +48,17 @@ test "the tour stops when someone takes over" {
   finish(edit tour, edit lesson, jumble())
   expect lesson.latest.id == id and not tour.is_on()
 }
+
+test "the tour outlines a square for a couple of seconds, and then releases that very square" {
+  var tour = Tour(), lesson = Lesson(), outlines = List<Square>()
+  tour.switch(true, edit lesson)
+  lesson.record(0, jumble())
+  while lesson.latest.id == 0 {
+    if tour.next_square(lesson) is some(next) { outlines.push(next) }
+    lesson.advance(0.25)
+    tour.advance(0.25, edit lesson)
+  }
+
+  expect outlines == List.filled(9, lesson.latest.square)
+  expect tour.next_square(lesson) is none
+}
