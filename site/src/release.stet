@@ -65,7 +65,9 @@ pub fn Release.record(edit self, fates: [Fate]) {
 
   @census = Census.of(fates, @rig.layout.spots.size)
   if @census.swinging == 0 { @end = min(@end, @clock + longest_flight) }
-  if @census.swinging == 0 or @clock >= last_step { @tangle = tangles.most_tangled(@square, fates) }
+  if @census.swinging == 0 or @steps_due() == last_step {
+    @tangle = tangles.most_tangled(@square, fates)
+  }
 }
 
 pub fn Release.is_over(self) -> Bool { @clock >= @end }

@@ -1,3 +1,4 @@
+import shading { random }
 import vectors { vec2 }
 import ./pendulum { Bob }
 import ./presets { Preset }
@@ -36,4 +37,18 @@ test "the close-up stays tight on a tiny square as it crosses the table" {
   expect (middle.at.to_f64() - release.square.center).length() > 1.0
   expect release.close_up().contains(middle.was_at(release.steps_ahead()).to_f64())
   expect release.close_up().width < 0.05
+}
+
+test "the last count finds the tangle in a map with bare stitches, however soon it comes back" {
+  var release = Release(0, triangle(), square.whole_table)
+  var fates = List.filled_by(bob_count, k => Fate.settled(if random(k) < 0.5 { 0 } else { 1 }))
+  fates[0] = :roaming
+  while release.steps_due() < 4499 { release.advance(0.002) }
+  release.record(fates)
+  expect release.tangle is none
+
+  // The bobs take their last step a little ahead of the clock, and aren't counted again.
+  while release.steps_due() < 4500 { release.advance(0.002) }
+  release.record(fates)
+  expect release.tangle is not none
 }
