@@ -49,6 +49,8 @@ fn outlined_squares(tab: BrowserTab) -> List<(F64, F64)> {
   }))
 }
 
+fn adds_up(figures: [Int]) -> Bool { figures[..figures.size - 1].sum() == 102_400 }
+
 test "a browser with no GPU is told what the page needs" {
   expect open_tab("/").is_visible("This page needs a browser that has WebGPU.")
 }
@@ -168,6 +170,22 @@ test "there's a tally for each magnet on the table" {
     == ["Coral 0", "Gold 0", "Teal 0", "Violet 0", "Mint 0"]
   for _ in 0..3 { tab.click("Remove a magnet") }
   expect tallies(tab) == [102_400, 0, 0, 102_400] and tab.is_disabled("Remove a magnet")
+}
+
+test "the figures add up at every frame, as the table is changed under a count" {
+  set_time_limit(10m)
+  tab = open_page()
+  expect becomes_true(20s, () => tallies(tab)[3] > 0)
+  always(
+    () => adds_up(tallies(tab)),
+    () => {
+      tab.click("Remove a magnet")
+      wait(1s)
+      expect tallies(tab) == [102_400, 0, 0, 102_400]
+      wait(9s)
+      expect tallies(tab).all(count => count > 0)
+    },
+  )
 }
 
 test "a square that's released inside a painted area is blank until its own bobs settle" {
