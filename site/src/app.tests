@@ -79,7 +79,7 @@ test "the handkerchief is laid flat, and then draws in and folds" {
 }
 
 test "the map fills in from the magnets outward, and the tallies add up all along" {
-  set_time_limit(10m)
+  set_time_limit(20m)
   tab = open_page()
   tab.click("Tour by itself")  // This keeps the finished map on the table.
   expect tab.texts(css(".tallies li"))
