@@ -1,5 +1,6 @@
 import vectors { vec2 }
-import ./pendulum { usual_friction }
+import ./layout { Layout, Spot }
+import ./pendulum { Friction, usual_friction }
 import ./presets { Preset }
 import ./square { whole_table }
 
@@ -15,4 +16,16 @@ test "neighbors on either side of the line of symmetry part ways" {
   parted = pair_at(vec2(-0.001, -1.5))
   expect parted.story() == "Two bobs start 1.5 mm apart. One ends at Gold, and the other at Teal."
   expect parted.first.at(9999).x > 0.6 and parted.second.at(9999).x < -0.6
+}
+
+// The middle of the table is almost level when each magnet is about 195 mm from it.
+fn two_magnets(reach_mm: Int, friction: Friction) -> Field {
+  distant = Layout.from_spots([Spot { x: -reach_mm, y: 0 }, Spot { x: reach_mm, y: 0 }])
+    else panic("they're apart")
+  Field(distant, friction)
+}
+
+test "neighbors that dawdle in the middle are traced to the magnet where they end" {
+  dawdlers = Pair(whole_table, vec2(0.05, 0.5), two_magnets(195, 15))
+  expect dawdlers.story() == "Two bobs start 1.5 mm apart. Both end at Coral."
 }

@@ -1,5 +1,6 @@
 import shading { random }
 import vectors { vec2 }
+import ./layout { Layout, Spot }
 import ./pendulum { Bob }
 import ./presets { Preset }
 
@@ -51,4 +52,14 @@ test "the last count finds the tangle in a map with bare stitches, however soon 
   while release.steps_due() < 4500 { release.advance(0.002) }
   release.record(fates)
   expect release.tangle is not none
+}
+
+test "a bob that dawdles between two distant magnets is swung until it settles" {
+  distant =
+    Layout.from_spots([Spot { x: -195, y: 0 }, Spot { x: 195, y: 0 }]) else panic("they're apart")
+  var release = Release(0, Rig(distant, 15), square.whole_table)
+  run_for(edit release, 120)
+  var bob = Bob { at: vec2(0.05, 0.5) }
+  for _ in 0..release.steps_due() { bob.swing(release.rig.field) }
+  expect bob.fate == :settled(0) and bob.steps > 4500
 }
