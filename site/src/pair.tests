@@ -1,3 +1,4 @@
+import shading { random }
 import vectors { vec2 }
 import ./layout { Layout, Spot }
 import ./pendulum { Friction, usual_friction }
@@ -28,4 +29,22 @@ fn two_magnets(reach_mm: Int, friction: Friction) -> Field {
 test "neighbors that dawdle in the middle are traced to the magnet where they end" {
   dawdlers = Pair(whole_table, vec2(0.05, 0.5), two_magnets(195, 15))
   expect dawdlers.story() == "Two bobs start 1.5 mm apart. Both end at Coral."
+}
+
+type Reach = Int where 185 <= it <= 200
+
+test "a traced bob that's said to end between the magnets would stay there" (
+  reach_mm: Reach,
+  friction: Friction,
+  seed: u32,
+) {
+  set_time_limit(2m)
+  field = two_magnets(reach_mm, friction)
+  start = vec2(random(Int(seed)) * 0.1, random(Int(seed) + 1) * 2).to_f64()
+  traced = Pair(whole_table, start, field)
+  if traced.story().contains("Both end between the magnets") {
+    var twin = Bob { at: traced.first.at(0) }
+    for _ in 0..40_000 { twin.swing(field) }
+    expect twin.at.length() < 1
+  }
 }

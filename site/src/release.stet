@@ -37,6 +37,8 @@ pub type Release {
 }
   claim @census.released == 102_400
   claim @census.tallies.size == @rig.layout.spots.size
+  // The clock never runs out on a bob that may yet settle.
+  claim if @is_over() { @census.swinging == 0 }
   // It stays on the table where it was laid down.
   claim every method { @is_same_as(old self) }
 

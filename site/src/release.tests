@@ -63,3 +63,19 @@ test "a bob that dawdles between two distant magnets is swung until it settles" 
   for _ in 0..release.steps_due() { bob.swing(release.rig.field) }
   expect bob.fate == :settled(0) and bob.steps > 4500
 }
+
+type Wait = Int where 30 <= it <= 300
+
+test "while even one bob is swinging, the steps go on" (seconds: Wait, straggler: u32) {
+  // The scouts settle at once in this square, which keeps the test quick.
+  var release = Release(0, triangle(), Square { center: vec2(0.0, -1.0), width: 0.1 })
+  var fates = List.filled(bob_count, Fate.settled(0))
+  fates[Int(straggler) % bob_count] = :roaming
+  for _ in 0..seconds { release.advance(1.0) }
+  release.record(fates)
+  for _ in 0..5 {
+    before = release.steps_due()
+    release.advance(1.0)
+    expect release.steps_due() > before + 100
+  }
+}
