@@ -25,7 +25,7 @@ fn check_map(tab: BrowserTab, field: Field) -> List<MagnetId?> {
 
     endings = List.filled_by(9, n => {
       start = vec2(x + F64(n % 3 - 1) * 1.5, y + F64(n / 3 - 1) * 1.5) / 100.0
-      Pair(whole_table, start, field).first.ending
+      Pair(whole_table, start, field).first.ending.magnet()
     })
 
     if endings.all(ending => ending == endings[0]) {
@@ -125,7 +125,7 @@ test "a finished map is bare wherever a bob stopped between the magnets" {
   drag(tab, (0.0, -100.0), (0.0, -200.0))
   drag(tab, (87.0, 50.0), (173.0, 100.0))
   drag(tab, (-87.0, 50.0), (-173.0, 100.0))
-  look_after(tab, 50s)  // The clock has run out by then.
+  look_after(tab, 50s)
 
   wide = Layout.from_spots([
     Spot { x: 0, y: -200 },

@@ -4,20 +4,37 @@ import ./dyes { dyes }
 import ./fate { MagnetId }
 import ./lengths
 import ./pendulum { Bob, Field }
-import ./release { last_step }
 import ./square { Point, Square }
 
-pub data Trace { path: List<Vec2>, ending: MagnetId? }
+// A bob that hasn't settled after a round of steps may be stranded. If it isn't, it's followed for
+// a few more rounds, since a trace is worked out afresh at every move of the pointer.
+const steps_per_round = 5000
+const most_rounds = 4
+
+pub type Ending = settled(MagnetId) | stranded | unknown
+
+pub fn Ending.magnet(self) -> MagnetId? {
+  if self is :settled(magnet) { magnet } else { none }
+}
+
+pub data Trace { path: List<Vec2>, ending: Ending }
 
 fn Trace.new(start: Point, field: Field) -> Trace {
   var bob = Bob { at: start.to_f32() }
   var path: List<Vec2> = [bob.at]
-  while bob.fate is not :settled(_) and bob.steps < last_step {
-    bob.swing(field)
-    path.push(bob.at)
+  for _ in 0..most_rounds {
+    for _ in 0..steps_per_round {
+      bob.swing(field)
+      path.push(bob.at)
+      if bob.fate.resting_place() is some(magnet) {
+        return Trace { path, ending: :settled(magnet) }
+      }
+    }
+
+    if bob.is_stranded(field) { return Trace { path, ending: :stranded } }
   }
 
-  Trace { path, ending: bob.fate.resting_place() }
+  Trace { path, ending: :unknown }
 }
 
 // Where the bob is after this many steps. It stays at the end of its path.
@@ -36,15 +53,19 @@ pub fn Pair.new(square: Square, point: Point, field: Field) -> Pair {
 }
 
 pub fn Pair.story(self) -> Text {
-  outcome = if @first.ending == @second.ending {
-    "Both end {place(@first.ending)}."
-  } else {
-    "One ends {place(@first.ending)}, and the other {place(@second.ending)}."
+  outcome = match (place(@first.ending), place(@second.ending)) {
+    (some(one), some(other)) if one == other => "Both end {one}."
+    (some(one), some(other)) => "One ends {one}, and the other {other}."
+    else => "It would take too long to follow both to the end."
   }
 
   "Two bobs start {lengths.describe(@gap)} apart. {outcome}"
 }
 
-fn place(ending: MagnetId?) -> Text {
-  if ending is some(magnet) { "at {dyes[magnet].name}" } else { "between the magnets" }
+fn place(ending: Ending) -> Text? {
+  match ending {
+    :settled(magnet) => "at {dyes[magnet].name}"
+    :stranded => "between the magnets"
+    :unknown => none
+  }
 }

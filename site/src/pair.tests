@@ -48,3 +48,13 @@ test "a traced bob that's said to end between the magnets would stay there" (
     expect twin.at.length() < 1
   }
 }
+
+test "a pair is said to end between the magnets only if it's caught there" {
+  expect Pair(whole_table, vec2(0.0, 0.5), two_magnets(200, 15)).story()
+    == "Two bobs start 1.5 mm apart. Both end between the magnets."
+
+  // These start so near the line of symmetry that they take minutes to slide off it.
+  expect Pair(Square { center: vec2(0.0, 0.1), width: 0.01 }, vec2(0.0, 0.1), two_magnets(195, 30))
+      .story()
+    == "Two bobs start 3.1 µm apart. It would take too long to follow both to the end."
+}

@@ -141,6 +141,13 @@ pub fn Bob.swing(edit self, field: Field) {
   @steps = @steps +% 1
 }
 
+// Whether it's caught in a hollow that's too far from every magnet for it ever to be calm.
+pub fn Bob.is_stranded(self, field: Field) -> Bool {
+  energy = field.potential(@at) + @velocity.length_squared() / 2
+  field.magnets[..field.count].all(magnet => (magnet - @at).length() > 2 * calm_distance)
+    and Well.around(@at, calm_distance, at => field.potential(at)).holds(Vec2.zero(), energy)
+}
+
 // Where it was a part of a step ago, which lets slow motion be drawn smoothly.
 pub fn Bob.was_at(self, steps_ago: F32) -> Vec2 { @at - @velocity * (steps_ago * step_time) }
 

@@ -11,8 +11,9 @@ import ./tangles
 // The cloth lies flat for a moment, so that it's seen before it's let go.
 const hold_seconds = 1.6
 
-// By this step even the least friction has all but stopped every bob.
-pub const last_step = 4500
+// By this step a map is worth exploring, even if some of its bobs are still swinging. Where the
+// table is almost level they can dawdle for any length of time, and some never reach a magnet.
+const ripe_step = 4500
 
 // How long a drop of dye takes to fly from a magnet to its stitch.
 pub const flight_seconds = 1.2
@@ -21,8 +22,8 @@ const top_steps_per_second = 130.0
 // In steps, with a little to spare.
 const longest_flight = flight_seconds * top_steps_per_second + 2.0
 
-// `clock` counts steps of the pendulums, and runs on between them until it reaches `end`.
-// `tangle` is the most tangled place in its map, once that's finished.
+// `clock` counts steps of the pendulums, and runs on between them. It has no `end` until every bob
+// has settled. `tangle` is the most tangled place in its map, once that's ripe.
 pub type Release {
   pub readonly id: Int,
   pub readonly rig: Rig,
@@ -30,7 +31,7 @@ pub type Release {
   pub readonly census: Census,
   pub readonly clock: F64 = 0.0,
   pub readonly tangle: Point? = none,
-  end: F64 = last_step + longest_flight,
+  end: F64? = none,
   held_for: F64 = 0.0,
   scouts: Scouts,
   close_up_width: F64,
@@ -38,7 +39,7 @@ pub type Release {
   claim @census.released == 102_400
   claim @census.tallies.size == @rig.layout.spots.size
   // The clock never runs out on a bob that may yet settle.
-  claim if @is_over() { @census.swinging == 0 }
+  claim if @end is not none { @census.swinging == 0 }
   // It stays on the table where it was laid down.
   claim every method { @is_same_as(old self) }
 
@@ -66,13 +67,16 @@ pub fn Release.record(edit self, fates: [Fate]) {
   claim @census.is_count_of(fates)
 
   @census = Census.of(fates, @rig.layout.spots.size)
-  if @census.swinging == 0 { @end = min(@end, @clock + longest_flight) }
-  if @census.swinging == 0 or @steps_due() == last_step {
+  @end = if @census.swinging == 0 { @end else (@clock + longest_flight) } else { none }
+  if @tangle is none and (@census.swinging == 0 or @is_ripe()) {
     @tangle = tangles.most_tangled(@square, fates)
   }
 }
 
-pub fn Release.is_over(self) -> Bool { @clock >= @end }
+pub fn Release.is_over(self) -> Bool { @end is some(last) and @clock >= last }
+
+// Whether its map is finished, or has had long enough.
+pub fn Release.is_ripe(self) -> Bool { @is_over() or @steps_due() >= ripe_step }
 
 pub fn Release.advance(edit self, seconds: F64) {
   claim @census == old @census
@@ -80,7 +84,8 @@ pub fn Release.advance(edit self, seconds: F64) {
   if @held_for < hold_seconds {
     @held_for += seconds
   } else {
-    @clock = min(@clock + @pace() * seconds, @end)
+    @clock += @pace() * seconds
+    if @end is some(last) { @clock = min(@clock, last) }
     @scouts.swing_to(@steps_due(), @rig.field)
   }
 
@@ -97,12 +102,12 @@ fn Release.pace(self) -> F64 {
 pub fn steps_per_second(clock: F32) -> F32 { min(24 + (clock / 38).powi(2), top_steps_per_second) }
 
 // How many steps the bobs have to have taken for this moment to be drawn.
-pub fn Release.steps_due(self) -> u32 { u32(@clock.ceil().to_int_clamped(0, last_step)) }
+pub fn Release.steps_due(self) -> u32 { u32(@clock.ceil().to_int_clamped(0, u32.max_value())) }
 
 // How far the cloth has faded in, from 0.0 to 1.0.
 pub fn Release.presence(self) -> F32 { F32(min(0.1 + @held_for * 2.0, 1.0)) }
 
-// How far the bobs are ahead of the clock, which is less than a step until they stop for good.
+// How far the bobs are ahead of the clock, which is less than a step.
 pub fn Release.steps_ahead(self) -> F32 { F32(max(F64(@steps_due()) - @clock, 0.0)) }
 
 // Whether the cloth is out on its wide swings, between being let go and starting to settle.

@@ -10,14 +10,15 @@ fn run_for(edit release: Release, seconds: Int) {
   for _ in 0..seconds * 50 { release.advance(0.02) }
 }
 
-test "a release is held still at first, then swings, and at last stops" {
+test "a release is held still at first, then swings, and at last is ripe" {
   var release = Release(0, triangle(), square.whole_table)
   run_for(edit release, 1)
   expect release.steps_due() == 0
   run_for(edit release, 1)
   expect 8 < release.steps_due() < 12
+  expect not release.is_ripe()
   run_for(edit release, 60)
-  expect release.steps_due() == 4500 and release.is_over()
+  expect release.is_ripe() and not release.is_over()
 }
 
 test "a release is over soon after its last bob settles" {
@@ -40,7 +41,7 @@ test "the close-up stays tight on a tiny square as it crosses the table" {
   expect release.close_up().width < 0.05
 }
 
-test "the last count finds the tangle in a map with bare stitches, however soon it comes back" {
+test "the tangle in a map with bare stitches is found as soon as the map is ripe" {
   var release = Release(0, triangle(), square.whole_table)
   var fates = List.filled_by(bob_count, k => Fate.settled(if random(k) < 0.5 { 0 } else { 1 }))
   fates[0] = :roaming
@@ -48,7 +49,6 @@ test "the last count finds the tangle in a map with bare stitches, however soon 
   release.record(fates)
   expect release.tangle is none
 
-  // The bobs take their last step a little ahead of the clock, and aren't counted again.
   while release.steps_due() < 4500 { release.advance(0.002) }
   release.record(fates)
   expect release.tangle is not none

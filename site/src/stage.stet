@@ -29,7 +29,7 @@ fn Stage.swing(edit self, release: Release) {
 
   if edit @handkerchiefs.get(release.id) is some(swinging) {
     swinging.swing_to(
-      min(release.steps_due(), swinging.steps + most_steps_a_frame),
+      min(release.steps_due(), swinging.steps.saturating_add(most_steps_a_frame)),
       release.rig.field,
     )
   }

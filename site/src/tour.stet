@@ -26,7 +26,7 @@ pub fn Tour.switch(edit self, is_on: Bool, edit lesson: Lesson) {
 pub fn Tour.advance(edit self, seconds: F64, edit lesson: Lesson) {
   // Once someone has taken over, the tour mustn't sweep away what she's showing.
   if @watching != some(lesson.latest.id) or lesson.is_being_explored() { @watching = none }
-  if not @is_on() or lesson.is_paused or not lesson.latest.is_over() { return }
+  if not @is_on() or lesson.is_paused or not lesson.latest.is_ripe() { return }
   @rested += seconds
   if @rested < rest_seconds { return }
 

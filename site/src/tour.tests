@@ -62,3 +62,12 @@ test "the tour outlines a square for a couple of seconds, and then releases that
   expect outlines == List.filled(9, lesson.latest.square)
   expect tour.next_square(lesson) is none
 }
+
+test "the tour doesn't wait for ever for a bob that's stranded" {
+  var tour = Tour(), lesson = Lesson(), fates = jumble()
+  fates[0] = :roaming
+  tour.switch(true, edit lesson)
+  while not lesson.latest.is_ripe() { lesson.advance(0.25) }
+  finish(edit tour, edit lesson, fates)
+  expect lesson.latest.square.magnification() == 8.0
+}

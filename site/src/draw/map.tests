@@ -23,9 +23,11 @@ test "a stitch takes the dye of its own magnet" (magnet: MagnetId) {
   expect stitch_color(bob, 150, triangle()) == dyes.color_of(magnet).opaque()
 }
 
-test "a bob that settles on the very last step is painted before the clock stops" {
+test "the last bob to settle is painted before the clock stops" {
   var whole = Release(0, Preset.triangle.rig(), whole_table)
-  while not whole.is_over() { whole.advance(0.25) }
+  for _ in 0..4 * each(3, 20, 60) { whole.advance(0.25) }
   bob = Bob { at: Vec2.zero(), fate: :settled(0), steps: whole.steps_due() }
+  whole.record(List.filled(102_400, bob.fate))
+  while not whole.is_over() { whole.advance(0.25) }
   expect stitch_color(bob, F32(whole.clock), triangle()).a == 1
 }
