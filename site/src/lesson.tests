@@ -81,3 +81,16 @@ test "the magnets and the friction are each kept when the other changes, or a sq
   expect field.count == 2 and field.magnets[..2] == [vec2(-1.2, 0), vec2(0, 0)]
   expect field.friction == 0.25
 }
+
+test "the maps are kept if the table is set up just as it was" {
+  var lesson = Lesson()
+  lesson.release(patch(1, 0.6))
+  before = lesson.releases()
+  match each(0..3) {
+    0 => lesson.arrange(:triangle)
+    1 => lesson.slide_magnet(0, Spot { x: 0, y: -100 })
+    else => lesson.slide_magnet(0, Spot { x: 80, y: 50 })  // That's too close to Gold.
+  }
+
+  expect lesson.releases().map(one => one.id) == before.map(one => one.id)
+}
