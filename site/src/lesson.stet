@@ -42,6 +42,13 @@ pub type Lesson {
   claim every method {
     identical(@latest.rig, old @latest.rig) or (@earlier.is_empty() and @pair is none)
   }
+  // The maps are never lost unless the table has changed, or a release was asked for.
+  claim every method except [release, release_in_view, start_over, start_over_on] {
+    if @latest.rig.layout == old @latest.rig.layout
+        and @latest.rig.friction == old @latest.rig.friction {
+      @latest.id == old @latest.id and @earlier.size == old @earlier.size
+    }
+  }
   // Only a count of its fates changes a release's figures.
   claim every method except [record] {
     if @latest.id == old @latest.id { @latest.census == old @latest.census }
