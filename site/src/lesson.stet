@@ -163,7 +163,9 @@ pub fn Lesson.trace_pair(edit self, point: Point) {
 
 pub fn Lesson.pick_up(edit self, tool: Tool) { (@tool, @pair) = (tool, none) }
 
-pub fn Lesson.is_being_explored(self) -> Bool { @aim != :following or @tool != :square }
+pub fn Lesson.is_being_explored(self) -> Bool {
+  @aim != :following or @tool != :square or @is_sliding_magnet
+}
 
 // Puts down the tools, and hands the camera back.
 pub fn Lesson.sit_back(edit self) {
@@ -172,19 +174,18 @@ pub fn Lesson.sit_back(edit self) {
 }
 
 // ## Setting up the table
-// A map is only true of the table that it was made on, so each of these starts over.
+// A map is only true of the table that it was made on, so each of these starts over if it
+// changes anything.
 
-pub fn Lesson.arrange(edit self, preset: Preset) { @start_over_on(preset.rig()) }
+pub fn Lesson.arrange(edit self, preset: Preset) { @set_up(preset.layout(), preset.friction) }
 
 pub fn Lesson.add_magnet(edit self) { @rearrange((edit layout) => layout.add()) }
 
 pub fn Lesson.remove_magnet(edit self) { @rearrange((edit layout) => layout.remove()) }
 
-pub fn Lesson.set_friction(edit self, friction: Friction) {
-  @start_over_on(Rig(@layout(), friction))
-}
+pub fn Lesson.set_friction(edit self, friction: Friction) { @set_up(copy @layout(), friction) }
 
-// The new handkerchief is held back until `drop_magnet`.
+// The bobs are held still until `drop_magnet`.
 pub fn Lesson.slide_magnet(edit self, magnet: MagnetId, to: Spot) {
   @rearrange((edit layout) => layout.move(magnet, to))
   @is_sliding_magnet = true
@@ -195,5 +196,9 @@ pub fn Lesson.drop_magnet(edit self) { @is_sliding_magnet = false }
 fn Lesson.rearrange(edit self, change: fn(edit Layout)) {
   var changed: Layout = copy @layout()
   change(edit changed)
-  @start_over_on(Rig(changed, @friction()))
+  @set_up(changed, @friction())
+}
+
+fn Lesson.set_up(edit self, take layout: Layout, friction: Friction) {
+  if layout != @layout() or friction != @friction() { @start_over_on(Rig(layout, friction)) }
 }

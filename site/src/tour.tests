@@ -38,9 +38,10 @@ test "the tour doesn't dive into a plain map" {
 test "the tour stops when someone takes over" {
   var tour = Tour(), lesson = Lesson()
   tour.switch(true, edit lesson)
-  match each(0..3) {
+  match each(0..4) {
     0 => lesson.add_magnet()
     1 => lesson.visit(whole_table)
+    2 => lesson.slide_magnet(0, lesson.layout().spots[0])
     else => lesson.pick_up(:pair)
   }
 
