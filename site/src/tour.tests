@@ -72,3 +72,13 @@ test "the tour doesn't wait for ever for a bob that's stranded" {
   finish(edit tour, edit lesson, fates)
   expect lesson.latest.square.magnification() == 8.0
 }
+
+fn magnified(times: F64) -> Square { Square { ..whole_table, width: whole_table.width / times } }
+
+test "the tour moves on from the finest square, which it can't dive into" {
+  var tour = Tour(), lesson = Lesson()
+  lesson.release(magnified(4096.0))
+  tour.switch(true, edit lesson)
+  finish(edit tour, edit lesson, jumble())
+  expect lesson.layout() == Preset.cross.layout()
+}
