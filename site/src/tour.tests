@@ -82,3 +82,26 @@ test "the tour moves on from the finest square, which it can't dive into" {
   finish(edit tour, edit lesson, jumble())
   expect lesson.layout() == Preset.cross.layout()
 }
+
+type Doublings = Int where 0 <= it <= 12
+
+test "from any depth, the tour dives only deeper, and moves on after two dives at most" (
+  doublings: Doublings,
+  keeps_every_map: Bool,
+) {
+  set_time_limit(2m)
+  var tour = Tour(), lesson = Lesson()
+  for k in 0..=doublings {
+    if keeps_every_map or k == doublings { lesson.release(magnified(F64(2.pow(k)))) }
+  }
+
+  tour.switch(true, edit lesson)
+  for _ in 0..3 {
+    before = lesson.latest.square
+    finish(edit tour, edit lesson, jumble())
+    if lesson.layout() == Preset.cross.layout() { return }
+    expect lesson.latest.square.width < before.width / 7.0
+  }
+
+  expect lesson.layout() == Preset.cross.layout()
+}
