@@ -7,8 +7,9 @@ import ./square { Square }
 // A finished map is shown for this long, and the next square is outlined for the second half of it.
 const rest_seconds = 4.5
 
-// Friction irons the borders into plain stripes at a fine enough scale, so the tour stops here.
-const most_dives = 2
+// Friction irons the borders into plain stripes at a fine enough scale, so the tour dives no
+// further once a square is magnified this many times.
+const deep_enough = 64.0
 
 // `watching` is the id of the release that the tour is showing, or none if the tour is off.
 pub type Tour { watching: Int? = none, rested: F64 = 0.0, preset: Preset = :triangle }
@@ -42,7 +43,7 @@ pub fn Tour.advance(edit self, seconds: F64, edit lesson: Lesson) {
 
 // The square that the tour is about to release, if it's nearly time.
 pub fn Tour.next_square(self, lesson: Lesson) -> Square? {
-  has_room = lesson.releases().size <= most_dives
+  has_room = lesson.latest.square.magnification() < deep_enough
   if not @is_on() or @rested < rest_seconds / 2.0 or not has_room { return none }
   lesson.square_at(try lesson.latest.tangle)
 }
