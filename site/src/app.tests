@@ -151,6 +151,16 @@ test "the picture and the count go on after the GPU is lost" {
   expect tallies(tab).all(count => count > 0) and tallies(tab)[..4].sum() == 102_400
 }
 
+test "no bob is taken off a tally while a lost GPU is replaced" {
+  set_time_limit(10m)
+  tab = open_page()
+  wait(12s)
+  before = tallies(tab)[0]
+  tab.lose_gpu(missing_for: 1s)
+  always(() => tallies(tab)[0] <= before, () => wait(4s))
+  expect tallies(tab)[0] < before
+}
+
 test "a magnet can be dragged, and another added" {
   set_time_limit(10m)
   tab = open_page()
