@@ -41,14 +41,17 @@ fn Stage.handkerchief(self, release: Release) -> read Handkerchief {
 
 pub fn Stage.bobs(self, release: Release) -> read Grid<Bob> { @handkerchief(release).bobs }
 
-// The fates to count, or none if no bob has moved since they were last asked for.
+// The fates to count. It's none while the bobs are catching up, or if none has moved since they
+// were last asked for.
 pub fn Stage.new_fates(edit self, release: Release) -> gpu.Buffer<Fate>? {
   // A count is never of an earlier moment than the release has reached.
   claim if result is not none {
     @handkerchiefs.get(release.id) is some(counted) and counted.steps >= release.steps_due()
   }
 
-  moment = (release.id, @handkerchief(release).steps)
+  steps = @handkerchief(release).steps
+  if steps < release.steps_due() { return none }
+  moment = (release.id, steps)
   if release.census.swinging == 0 or @last_counted == some(moment) { return none }
   @last_counted = moment
   @handkerchief(release).fates()
