@@ -1,9 +1,10 @@
 import shading { random }
 import vectors { vec2 }
+import ./handkerchief { Handkerchief }
 import ./layout { Layout, Spot }
 import ./pendulum { Friction, usual_friction }
 import ./presets { Preset }
-import ./square { whole_table }
+import ./square { least_width, whole_table }
 
 fn pair_at(point: Point) -> Pair {
   Pair(whole_table, point, Field(Preset.triangle.layout(), usual_friction))
@@ -57,4 +58,14 @@ test "a pair is said to end between the magnets only if it's caught there" {
   expect Pair(Square { center: vec2(0.0, 0.1), width: 0.01 }, vec2(0.0, 0.1), two_magnets(195, 30))
       .story()
     == "Two bobs start 3.1 µm apart. It would take too long to follow both to the end."
+}
+
+test "in the finest square, a traced bob ends at the magnet that paints its stitch" {
+  finest = Square { center: vec2(-1.7553955078125, 0.9744873046875), width: least_width }
+  field = Preset.triangle.rig().field
+  var painter = Handkerchief(finest).bobs.at(31, 166)
+  for _ in 0..4500 { painter.swing(field) }
+  traced = Pair(finest, finest.starting_point(31, 166), field).first
+  expect traced.ending.magnet() == painter.fate.resting_place()
+    and traced.ending.magnet() is not none
 }
