@@ -69,3 +69,19 @@ test "in the finest square, a traced bob ends at the magnet that paints its stit
   expect traced.ending.magnet() == painter.fate.resting_place()
     and traced.ending.magnet() is not none
 }
+
+test "in any square, the traced bobs start exactly where the map's own bobs do" (seed: u32) {
+  set_time_limit(2m)
+  draw = List.filled_by(5, k => F64(random(Int(seed) + k)))
+  patch = Square {
+    center: (vec2(draw[0], draw[1]) - 0.5) * 4.8,
+    width: least_width * (4096.0).pow(draw[2]),
+  }.fitted()
+
+  (column, row) =
+    ((draw[3] * 319.0).to_int_clamped(0, 318), (draw[4] * 320.0).to_int_clamped(0, 319))
+  traced = Pair(patch, patch.starting_point(column, row), Preset.triangle.rig().field)
+  bobs = Handkerchief(patch).bobs
+  expect traced.first.at(0) == bobs.at(column, row).at
+  expect traced.second.at(0) == bobs.at(column + 1, row).at
+}
