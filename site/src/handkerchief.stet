@@ -11,11 +11,12 @@ import ./square { Square, bob_count, stitches_across }
 pub type Handkerchief { pub readonly bobs: Grid<Bob>, pub readonly steps: u32 = 0 }
 
 pub fn Handkerchief.new(square: Square) -> Handkerchief {
-  (center, spacing) = (square.center.to_f32(), F32(square.spacing()))
+  // The CPU places the columns and rows, so that a bob that it traces starts in just the same spot.
+  diagonal =
+    gpu.Buffer.of(List.filled_by(stitches_across, k => square.starting_point(k, k).to_f32()))
   var bobs = Grid.filled(stitches_across, stitches_across, Bob { at: Vec2.zero() })
   bobs.update((column, row, edit bob) => {
-    from_center = vec2(F32(column), F32(row)) - F32(stitches_across - 1) / 2
-    bob.at = center + from_center * spacing
+    bob.at = vec2(diagonal.items()[column].x, diagonal.items()[row].y)
   })
 
   Handkerchief { bobs }
