@@ -288,6 +288,21 @@ test "the keys zoom, release, pause and start over" {
   expect tab.texts(css(".levels button")) == ["×1"] and tab.is_visible("Pause")
 }
 
+test "a magnet can be moved without a mouse" {
+  tab = open_tab("/")
+  tab.press_in("Move Gold", "right")
+  expect tab.attribute("Triangle", "aria-pressed") == some("false")
+  tab.press("left")
+  expect tab.attribute("Triangle", "aria-pressed") == some("true")
+}
+
+test "two bobs can be traced without a mouse" {
+  tab = open_tab("/")
+  for key in ["+", "+", "up", "up"] { tab.press_in(css("#table"), key) }
+  tab.press("t")
+  expect tab.texts(css("#hint")) == ["Two bobs start 1.5 mm apart. Both end at Coral."]
+}
+
 test "the help says when a bob has settled" {
   tab = open_tab("/")
   tab.press("?")
