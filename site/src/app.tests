@@ -4,10 +4,12 @@ import ./looking {
   Shade, brightness_at, click_at, drag, look_after, open_page, point_to, seen_at, tallies,
 }
 
+import ./dyes { dyes }
 import ./fate { MagnetId }
 import ./layout { Layout, Spot }
 import ./pair { Pair }
 import ./pendulum { Field }
+import ./presets { Preset }
 import ./square { whole_table }
 
 with test_tabs
@@ -294,6 +296,32 @@ test "a magnet can be moved without a mouse" {
   expect tab.attribute("Triangle", "aria-pressed") == some("false")
   tab.press("left")
   expect tab.attribute("Triangle", "aria-pressed") == some("true")
+}
+
+table Arrow | x: Int | y: Int {
+  left      | -1     | 0
+  right     | 1      | 0
+  up        | 0      | -1
+  down      | 0      | 1
+}
+
+test "the keys can take any magnet any way that a drag can, to the millimeter" (
+  preset: Preset,
+  presses: [(MagnetId, Arrow, Bool); 12],
+) {
+  set_time_limit(2m)
+  tab = open_tab("/")
+  tab.click(preset.label)
+  var dragged = preset.layout()
+  for (magnet, arrow, is_fine) in presses {
+    from = dragged.spots.get(magnet) else continue
+    (key, mm) = if is_fine { ("shift+{arrow.name}", 1) } else { ("{arrow.name}", 10) }
+    dragged.move(magnet, Spot.nearest(F64(from.x + arrow.x * mm), F64(from.y + arrow.y * mm)))
+    (name, to) = (dyes[magnet].name, dragged.spots[magnet])
+    tab.press_in("Move {name}", key)
+    expect tab.attribute("Move {name}", "title")
+      == some("{name} is at ({to.x}, {to.y}) mm. The arrow keys move it.")
+  }
 }
 
 test "two bobs can be traced without a mouse" {
