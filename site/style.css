@@ -16,6 +16,8 @@ aside h2 { margin: 0; color: var(--muted-foreground); font-size: 0.75rem; font-w
 section { display: grid; gap: 0.55rem; }
 .segmented { display: flex; width: 100%; }
 .segmented button { flex: 1 1 auto; padding-inline: 0.3rem; }
+.handles { display: flex; }
+.handles button { width: 1.2rem; min-width: 0; height: 1.5rem; min-height: 0; padding: 0; border: 0; background: radial-gradient(circle, currentColor 0.33rem, transparent 0.38rem); box-shadow: none; }
 #hint, #scale { min-height: 2lh; }
 .slider { display: flex; gap: 0.8rem; align-items: center; font-weight: 400; }
 .slider input { flex: 1; }

@@ -77,6 +77,7 @@ action count_bobs(release_id: Int, fates: gpu.Buffer<Fate>) {
 fn obey(command: Action) {
   match command {
     :release_here => @lesson.release_in_view()
+    :trace_here => @lesson.trace_in_view()
     :start_over => @lesson.start_over()
     :pause => @lesson.is_paused = not @lesson.is_paused
     :help => @shows_help = true

@@ -1,4 +1,4 @@
-// What the mouse and fingers do on the table.
+// What the mouse, fingers and keys do on the table.
 import shading { Vec2, vec2 }
 import extra/gestures { Motion, Pointers }
 import ./fate { MagnetId }
@@ -62,6 +62,23 @@ pub fn steer_by_key(event: KeyEvent, edit lesson: Lesson) {
   motion = gestures.key(event, 1000.0, 1000.0) else return
   event.prevent_default()
   drag_view(edit lesson, motion, vec2(1000, 1000))
+}
+
+// An arrow key moves a magnet by a centimeter, or by a millimeter with Shift.
+pub fn nudge_by_key(event: KeyEvent, magnet: MagnetId, edit lesson: Lesson) {
+  if event.ctrl or event.alt or event.meta { return }
+  mm = if event.shift { 1 } else { 10 }
+  (across, down) = match event.key {
+    "ArrowLeft" => (-mm, 0)
+    "ArrowRight" => (mm, 0)
+    "ArrowUp" => (0, -mm)
+    "ArrowDown" => (0, mm)
+    else => return
+  }
+
+  event.prevent_default()
+  from = lesson.layout().spots[magnet]
+  lesson.move_magnet(magnet, Spot.nearest(F64(from.x + across), F64(from.y + down)))
 }
 
 fn drag_view(edit lesson: Lesson, motion: Motion, size: Vec2) {

@@ -161,6 +161,11 @@ pub fn Lesson.trace_pair(edit self, point: Point) {
   (@pair, @seconds_traced) = (Pair(finest.square, point, @field()), 0.0)
 }
 
+pub fn Lesson.trace_in_view(edit self) {
+  @pick_up(:pair)
+  @trace_pair(@camera.in_view.center)
+}
+
 pub fn Lesson.pick_up(edit self, tool: Tool) { (@tool, @pair) = (tool, none) }
 
 pub fn Lesson.is_being_explored(self) -> Bool {
@@ -185,9 +190,13 @@ pub fn Lesson.remove_magnet(edit self) { @rearrange((edit layout) => layout.remo
 
 pub fn Lesson.set_friction(edit self, friction: Friction) { @set_up(copy @layout(), friction) }
 
+pub fn Lesson.move_magnet(edit self, magnet: MagnetId, to: Spot) {
+  @rearrange((edit layout) => layout.move(magnet, to))
+}
+
 // The bobs are held still until `drop_magnet`.
 pub fn Lesson.slide_magnet(edit self, magnet: MagnetId, to: Spot) {
-  @rearrange((edit layout) => layout.move(magnet, to))
+  @move_magnet(magnet, to)
   @is_sliding_magnet = true
 }
 

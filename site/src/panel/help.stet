@@ -19,7 +19,8 @@ pub view Help(on.close) {
       </p>
       <p>
         "Scroll or pinch to zoom, and drag to look around. While the table has the focus, the "
-        "arrow keys, + and − do the same. Changing the magnets or the friction wipes the maps."
+        "arrow keys, + and − do the same. While a magnet’s dot in the panel has it, the arrow keys "
+        "move that magnet, finely with Shift. Changing the magnets or the friction wipes the maps."
       </p>
       <shortcuts.Sheet commands={commands}/>
       <button type="button" on.click={on.close()}>"Close"</button>

@@ -1,6 +1,8 @@
 // The controls that set up the table.
 import icons { Icon }
-import ../fate { most_magnets }
+import ../dyes { dyes }
+import ../fate { MagnetId, most_magnets }
+import ../hand { nudge_by_key }
 import ../layout { fewest_magnets }
 import ../lesson { Lesson }
 import ../pendulum { least_friction, most_friction }
@@ -13,6 +15,17 @@ pub view Setup(edit lesson: Lesson) {
   <section>
     <div class="row">
       <h2>"{@count} magnets"</h2>
+      <div class="handles">
+        for magnet, spot in @layout.spots key magnet {
+          dye = dyes[magnet]
+          <button
+            aria-label="Move {dye.name}"
+            title="{dye.name} is at ({spot.x}, {spot.y}) mm. The arrow keys move it."
+            style.color="rgb({dye.hex >> 16} {(dye.hex >> 8) & 255} {dye.hex & 255})"
+            on.keydown={nudge_by_key(event, MagnetId(magnet), edit @lesson)}
+          ></button>
+        }
+      </div>
       <button
         class="small icon ghost end"
         aria-label="Remove a magnet"
