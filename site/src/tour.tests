@@ -99,7 +99,7 @@ test "from any depth, the tour dives only deeper, and moves on after two dives a
   for _ in 0..3 {
     before = lesson.latest.square
     finish(edit tour, edit lesson, jumble())
-    if lesson.layout() == Preset.cross.layout() { return }
+    if lesson.layout() == Preset.cross.layout() { break }
     expect lesson.latest.square.width < before.width / 7.0
   }
 
