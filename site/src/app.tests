@@ -53,6 +53,22 @@ fn outlined_squares(tab: BrowserTab) -> List<(F64, F64)> {
 
 fn adds_up(figures: [Int]) -> Bool { figures[..figures.size - 1].sum() == 102_400 }
 
+// Rounding may move a figure by 200, unless it's none of the bobs or all of them.
+fn are_about(figures: [Int], expected: [Int]) -> Bool {
+  figures.size == expected.size and every k in 0..expected.size {
+    (figures[k] - expected[k]).abs() <= (if expected[k] is 0 | 102_400 { 0 } else { 200 })
+  }
+}
+
+// Opens the page with just two magnets, at these places.
+fn open_pair(coral: (F64, F64), gold: (F64, F64)) -> BrowserTab {
+  tab = open_page()
+  tab.click("Remove a magnet")
+  drag(tab, (0.0, -100.0), coral)
+  drag(tab, (87.0, 50.0), gold)
+  tab
+}
+
 test "a browser with no GPU is told what the page needs" {
   expect open_tab("/").is_visible("This page needs a browser that has WebGPU.")
 }
@@ -141,6 +157,16 @@ test "a finished map is bare wherever a bob stopped between the magnets" {
   // Those bobs are heaped in the middle, and still count as swinging.
   expect seen_at(tab, 0.0, 0.0) == :pale
   expect 21_000 < tallies(tab)[0] < 21_700 and tallies(tab)[..4].sum() == 102_400
+}
+
+test "bobs that dawdle in an almost level middle are swung on until they settle" {
+  set_time_limit(20m)
+  tab = open_pair((-195.0, 0.0), (195.0, 0.0))
+  wait(45s)
+  expect tallies(tab)[0] > 10_000
+  wait(105s)
+  [swinging, coral, gold, _] = tallies(tab) else panic("there should be four rows")
+  expect swinging < 600 and are_about([coral, gold], [51_050, 51_050])
 }
 
 test "the picture and the count go on after the GPU is lost" {

@@ -16,13 +16,32 @@ pub type Stage { handkerchiefs: Map<Int, Handkerchief>, last_counted: (Int, u32)
 
 pub fn Stage.new() -> Stage { Stage { handkerchiefs: Map() } }
 
+// How many steps the bobs of the release with this id have taken.
+spec fn Stage.steps_taken(self, id: Int) -> Int { @handkerchiefs.get(id)?.steps else 0 }
+
+// Whether its bobs have reached the release's clock, or have had a whole frame's steps toward it.
+spec fn Stage.has_swung_on(self, before: Stage, release: Release) -> Bool {
+  @steps_taken(release.id) >= min(Int(release.steps_due()), before.steps_taken(release.id) + 200)
+}
+
 pub fn Stage.catch_up(edit self, lesson: Lesson) {
+  // However long a release has run, its bobs are never left frozen behind its clock.
+  claim every release in lesson.releases() { @has_swung_on(old self, release) }
+
   releases = lesson.releases()
   @handkerchiefs.retain((id, _) => releases.any(release => release.id == id))
-  for release in releases { @swing(release) }
+  for at, release in releases {
+    invariant every done in releases[..at] { @has_swung_on(old self, done) }
+    invariant every one in releases { @steps_taken(one.id) >= (old self).steps_taken(one.id) }
+
+    @swing(release)
+  }
 }
 
 fn Stage.swing(edit self, release: Release) {
+  claim @has_swung_on(old self, release)
+  claim every id: Int { @steps_taken(id) >= (old self).steps_taken(id) }
+
   if not @handkerchiefs.has(release.id) {
     @handkerchiefs[release.id] = Handkerchief(release.square)
   }
