@@ -210,6 +210,14 @@ test "there's a tally for each magnet on the table" {
   expect tallies(tab) == [102_400, 0, 0, 102_400] and tab.is_disabled("Remove a magnet")
 }
 
+test "each of six magnets gets its share of the bobs" {
+  set_time_limit(10m)
+  tab = open_page()
+  for _ in 0..3 { tab.click("Add a magnet") }
+  expect becomes_true(60s, () => tallies(tab)[0] == 0)
+  expect are_about(tallies(tab), [0, 14_126, 28_887, 28_887, 13_148, 8_676, 8_676, 102_400])
+}
+
 test "the figures add up at every frame, as the table is changed under a count" {
   set_time_limit(10m)
   tab = open_page()

@@ -33,6 +33,12 @@ pub data Field {
 
 // Finding the wells is too slow to do on every frame, so keep the result.
 pub fn Field.new(layout: Layout, friction: Friction) -> Field {
+  // Every magnet on the table is in the field, where it stands.
+  claim result.count == layout.spots.size
+  claim every k, spot in layout.spots {
+    identical(result.magnets[k], vec2(F32(spot.x), F32(spot.y)) / 100)
+  }
+
   var magnets = [Vec2.zero(); most_magnets]
   for k, spot in layout.spots { magnets[k] = vec2(F32(spot.x), F32(spot.y)) / mm_per_unit }
   var wells = [Well {}; most_magnets]

@@ -83,6 +83,35 @@ fn field_of(places: [(Int, Int)], friction: Friction) -> Field {
   Field(Layout.from_spots(spots) else panic("they're too close together"), friction)
 }
 
+// Two to six magnets in a ring, where none crowds another.
+fn roomy_ring(count: Int, turn: F32) -> List<(Int, Int)> {
+  List.filled_by(count, k => {
+    at = (direction(turn + F32(k) * 6.283 / F32(count)) * 130).to_f64()
+    (at.x.to_int_clamped(), at.y.to_int_clamped())
+  })
+}
+
+test "every magnet on the table pulls a bob" (seed: u32) {
+  places = roomy_ring(each(2..=6), random(seed) * 6.283)
+  (field, at) = (field_of(places, usual_friction), random_bob(seed).at)
+  var pull = at.to_f64() * -0.5
+  for (x, y) in places {
+    toward = vec2(F32(x), F32(y)).to_f64() / 100.0 - at.to_f64()
+    pull += toward / (toward.length_squared() + 0.09).pow(1.5)
+  }
+
+  expect (swung(Bob { at }, field, 1).velocity.to_f64() / 0.02 - pull).length() < 1e-4
+}
+
+test "every magnet on the table can be settled at" (seed: u32, friction: Friction) {
+  places = roomy_ring(each(2..=6), random(seed) * 6.283)
+  field = field_of(places, friction)
+  for magnet, (x, y) in places {
+    beside = Bob { at: vec2(F32(x + 10), F32(y)) / 100 }
+    expect swung(beside, field, 2000).fate == :settled(u32(magnet))
+  }
+}
+
 test "a bob that creeps past one magnet is assigned to the one where it ends" {
   crowded_row = field_of([(60, 0), (130, 0), (200, 0)], 15)
   expect swung(Bob { at: vec2(2.1, 0) }, crowded_row, 4500).fate == :settled(1)
