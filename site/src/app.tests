@@ -69,6 +69,19 @@ fn open_pair(coral: (F64, F64), gold: (F64, F64)) -> BrowserTab {
   tab
 }
 
+// Opens the page with its three magnets dragged so far apart that the middle is a hollow.
+fn open_wide_triangle() -> BrowserTab {
+  tab = open_page()
+  drag(tab, (0.0, -100.0), (0.0, -200.0))
+  drag(tab, (87.0, 50.0), (173.0, 100.0))
+  drag(tab, (-87.0, 50.0), (-173.0, 100.0))
+  tab
+}
+
+fn says_all_are_caught(tab: BrowserTab) -> Bool {
+  tab.is_visible("{tallies(tab)[0].with_commas()} of these are caught between the magnets.")
+}
+
 test "a browser with no GPU is told what the page needs" {
   expect open_tab("/").is_visible("This page needs a browser that has WebGPU.")
 }
@@ -139,10 +152,7 @@ test "the map fills in from the magnets outward, and the tallies add up all alon
 
 test "a finished map is bare wherever a bob stopped between the magnets" {
   set_time_limit(20m)
-  tab = open_page()
-  drag(tab, (0.0, -100.0), (0.0, -200.0))
-  drag(tab, (87.0, 50.0), (173.0, 100.0))
-  drag(tab, (-87.0, 50.0), (-173.0, 100.0))
+  tab = open_wide_triangle()
   look_after(tab, 50s)
 
   wide = Layout.from_spots([
@@ -157,6 +167,14 @@ test "a finished map is bare wherever a bob stopped between the magnets" {
   // Those bobs are heaped in the middle, and still count as swinging.
   expect seen_at(tab, 0.0, 0.0) == :pale
   expect 21_000 < tallies(tab)[0] < 21_700 and tallies(tab)[..4].sum() == 102_400
+}
+
+test "the panel says how many of the swinging bobs are caught between the magnets" {
+  set_time_limit(20m)
+  tab = open_wide_triangle()
+  wait(60s)
+  expect are_about(tallies(tab), [21_334, 24_780, 28_143, 28_143, 102_400])
+  expect says_all_are_caught(tab)
 }
 
 test "bobs that dawdle in an almost level middle are swung on until they settle" {
