@@ -178,3 +178,30 @@ test "on any table that dragging makes, a bob is assigned just if it would stay"
   for (magnet, to) in moves { magnets.move(magnet, to) }
   check_fates(Field(magnets, friction), seed)
 }
+
+// Magnets round the table's edge, which often leave a hollow somewhere between them.
+fn spread_table(seed: Int) -> Field {
+  var spots = List<Spot>(), attempt = seed * 64
+  while spots.size < 2 + seed % 5 {
+    away = (direction(random(attempt) * 6.283) * (190 + random(attempt + 1) * 100)).to_f64()
+    more = spots + [Spot.nearest(away.x, away.y)]
+    if spots.is_empty() or Layout.from_spots(more) is not none { spots = more }
+    attempt += 2
+  }
+
+  field_of(spots.map(spot => (spot.x, spot.y)), 10 + seed % 21)
+}
+
+// The judge is the one that a trace uses, which looks only at the ground round the bob itself.
+test "a bob that has stopped for good away from the magnets isn't left roaming" (seed: u32) {
+  set_time_limit(2m)
+  for table_seed in Int(seed)..Int(seed) + 5 {
+    field = spread_table(table_seed)
+    for k in 0..6 {
+      bob = swung(Bob { at: random_bob(table_seed + k).at / 2 }, field, 5000)
+
+      // A hollow that can't hold it against this slight push is a very shallow one.
+      if Bob { ..bob, velocity: vec2(0.02, 0) }.is_stranded(field) { expect bob.fate != :roaming }
+    }
+  }
+}
