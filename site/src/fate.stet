@@ -1,6 +1,6 @@
-// When a bob counts as settled. At each step the bob is either calm at one magnet, which means
-// slow, close to it and trapped there, or it isn't. Only a long enough unbroken stay assigns it to
-// that magnet.
+// When a bob counts as settled. A step may leave the bob calm at one magnet, which means slow,
+// close to it and trapped there. Only a long enough unbroken stay assigns it to that magnet. A bob
+// that's confined in a hollow between the magnets can never make one, and counts as caught.
 
 pub const most_magnets = 6
 
@@ -11,20 +11,31 @@ pub const steps_to_settle = 75
 pub type MagnetId = u32 where it < most_magnets
 pub type StayLength = u32 where 1 <= it < steps_to_settle
 
-pub type Fate = roaming | lingering(magnet: MagnetId, steps: StayLength) | settled(magnet: MagnetId)
+// How one step leaves a bob.
+pub type Step = free | calm(magnet: MagnetId) | confined
+
+pub type Fate =
+  | roaming
+  | lingering(magnet: MagnetId, steps: StayLength)
+  | settled(magnet: MagnetId)
+  | caught
 
 // The magnet that the bob has been assigned to, if any.
 pub fn Fate.resting_place(self) -> MagnetId? {
   if self is :settled(magnet) { magnet } else { none }
 }
 
-// The fate one step later, given the magnet at which the bob was calm in that step.
-pub fn Fate.after(self, calm_at: MagnetId?) -> Fate {
+// The fate one step later.
+pub fn Fate.after(self, step: Step) -> Fate {
   // An assignment is never taken back or changed.
   claim if self is :settled(_) { result == self }
 
-  if self is :settled(_) { return self }
-  here = calm_at else return :roaming
+  // A bob is caught as soon as it's confined, and never otherwise. It then stays caught.
+  claim (result == :caught) == (self == :caught or (step == :confined and self is not :settled(_)))
+
+  if self is :settled(_) | :caught { return self }
+  if step == :confined { return :caught }
+  :calm(here) = step else return :roaming
   match self {
     :lingering(magnet, steps) if magnet == here => if steps + 1 == steps_to_settle {
       :settled(here)
@@ -36,34 +47,37 @@ pub fn Fate.after(self, calm_at: MagnetId?) -> Fate {
 }
 
 // The fate of a bob after the first `end` steps of its history.
-spec fn fate_after(history: [MagnetId?], end: Int) -> Fate {
+spec fn fate_after(history: [Step], end: Int) -> Fate {
   require 0 <= end <= history.size
 
   if end == 0 { :roaming } else { fate_after(history, end - 1).after(history[end - 1]) }
 }
 
 // Whether the bob was calm at this magnet in each of the `steps` steps before `end`.
-spec fn has_stayed(history: [MagnetId?], end: Int, magnet: MagnetId, steps: Int) -> Bool {
-  steps <= end <= history.size and every at in end - steps..end { history[at] == some(magnet) }
+spec fn has_stayed(history: [Step], end: Int, magnet: MagnetId, steps: Int) -> Bool {
+  steps <= end <= history.size and every at in end - steps..end { history[at] == :calm(magnet) }
 }
 
 // Whatever a bob does, it's assigned to a magnet only after a full, unbroken stay there.
-pub proof fn settles_only_after_a_stay(history: [MagnetId?], end: Int) {
+pub proof fn settles_only_after_a_stay(history: [Step], end: Int) {
   require 0 <= end <= history.size
   claim match fate_after(history, end) {
     :roaming => true
     :lingering(magnet, steps) => has_stayed(history, end, magnet, steps)
     :settled(magnet) => any at in 0..=end { has_stayed(history, at, magnet, steps_to_settle) }
+    :caught => any at in 0..end { history[at] == :confined }
   }
 
   if end > 0 { settles_only_after_a_stay(history, end - 1) }
 }
 
-// No step of a stay goes uncounted, so a bob that makes a full one is never left unassigned.
-pub proof fn every_stay_counts(history: [MagnetId?], end: Int, magnet: MagnetId, steps: Int) {
+// No step of a stay goes uncounted, so a bob that makes a full one is never left unassigned, unless
+// it had been caught before.
+pub proof fn every_stay_counts(history: [Step], end: Int, magnet: MagnetId, steps: Int) {
   require steps >= 1 and has_stayed(history, end, magnet, steps)
+  require fate_after(history, end - steps) != :caught
   claim match fate_after(history, end) {
-    :roaming => false
+    :roaming | :caught => false
     :lingering(at, counted) => at == magnet and counted >= steps
     :settled(_) => true
   }

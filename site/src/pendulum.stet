@@ -2,7 +2,7 @@
 // a little way below, and friction slows it. Lengths are in tenths of a meter, which keeps the
 // numbers near 1. This code runs on both the CPU and the GPU.
 import shading { Vec2, sqrt, vec2 }
-import ./fate { Fate, MagnetId, most_magnets }
+import ./fate { Fate, MagnetId, Step, most_magnets }
 import ./layout { Layout }
 import ./well { Well }
 
@@ -23,12 +23,17 @@ pub const most_friction = 30
 pub type Friction = Int where least_friction <= it <= most_friction
 pub const usual_friction: Friction = 15
 
+// A well between the magnets, which is too far from all of them for a bob in it ever to be calm.
+// `floor` is its lowest point, where those bobs gather.
+pub data Hollow { floor: Vec2, well: Well }
+
 // All that acts on a bob. Only the first `count` magnets are on the table.
 pub data Field {
   magnets: [Vec2; most_magnets],
   wells: [Well; most_magnets],
   count: u32,
   friction: F32,
+  hollow: Hollow? = none,
 }
 
 // Finding the wells is too slow to do on every frame, so keep the result.
@@ -47,7 +52,41 @@ pub fn Field.new(layout: Layout, friction: Friction) -> Field {
     wells[k] = Well.around(magnets[k], calm_distance, at => bare.potential(at))
   }
 
-  Field { ..bare, wells }
+  Field { ..bare, wells, hollow: bare.find_hollow() }
+}
+
+// A hollow is what the magnets leave of gravity's bowl, so there's at most one, near the middle.
+// The middle itself may slope toward a magnet, so the places round it are tried too.
+fn Field.find_hollow(self) -> Hollow? {
+  for k in 0..9 {
+    start = vec2(F32(k % 3 - 1), F32(k / 3 - 1)) * 0.5
+    if @hollow_below(start) is some(hollow) { return hollow }
+  }
+
+  none
+}
+
+// Goes downhill, and then looks for a well there.
+fn Field.hollow_below(self, start: Vec2) -> Hollow? {
+  var floor = start
+  for _ in 0..1000 {
+    // A hollow curves too gently for a stride this long to overshoot its floor.
+    floor += @force(floor)
+    if @clearance(floor) <= 0 { return none }
+  }
+
+  well = Well.around(floor, @clearance(floor), at => @potential(at))
+  if well.holds(Vec2.zero(), @potential(floor)) { Hollow { floor, well } } else { none }
+}
+
+// How far a bob can go from here, and still be twice too far from every magnet to be calm.
+fn Field.clearance(self, at: Vec2) -> F32 {
+  var nearest = F32.infinity()
+  for k in 0..most_magnets {
+    if u32(k) < @count { nearest = min(nearest, (@magnets[k] - at).length()) }
+  }
+
+  nearest - 2 * calm_distance
 }
 
 // A shader keeps its own copy of the magnets in registers, and needn't fetch them at every step.
@@ -107,10 +146,11 @@ spec fn Bob.is_slow_and_close(self, field: Field, magnet: MagnetId) -> Bool {
     and (@at - field.magnets[magnet]).length_squared() <= 0.25 * 0.25
 }
 
+fn Bob.energy(self, field: Field) -> F32 { field.potential(@at) + @velocity.length_squared() / 2 }
+
 // Whether it has too little energy left to get away from this magnet.
 spec fn Bob.is_trapped(self, field: Field, magnet: MagnetId) -> Bool {
-  energy = field.potential(@at) + @velocity.length_squared() / 2
-  field.wells[magnet].holds(@at - field.magnets[magnet], energy)
+  field.wells[magnet].holds(@at - field.magnets[magnet], @energy(field))
 }
 
 fn Bob.calm_at(self, field: Field) -> MagnetId? {
@@ -133,25 +173,39 @@ fn Bob.calm_at(self, field: Field) -> MagnetId? {
   if field.wells[magnet].holds(here.offset, energy) { magnet } else { none }
 }
 
+// Whether it's in the table's hollow, with too little energy left to get out.
+fn Bob.is_confined(self, field: Field) -> Bool {
+  field.hollow is some(hollow) and hollow.well.holds(@at - hollow.floor, @energy(field))
+}
+
+fn Bob.judge(self, field: Field) -> Step {
+  if @calm_at(field) is some(magnet) { return :calm(magnet) }
+  if @is_confined(field) { :confined } else { :free }
+}
+
 // Takes one step, unless it has settled. The new velocity is the one that moves the bob, since the
 // old one would give it a little energy at every step.
 pub fn Bob.swing(edit self, field: Field) {
   // Each step is judged once, by where it leaves the bob.
-  claim @fate == (old @fate).after(@calm_at(field))
+  claim @fate == (old @fate).after(@judge(field))
   claim if old @fate is :settled(_) { identical(self, old self) }
+
+  // Neither being slow nor having swung for a long time is enough to be caught.
+  claim if @fate == :caught { old @fate == :caught or @is_confined(field) }
 
   if @fate is :settled(_) { return }
   @velocity += (field.force(@at) - @velocity * field.friction) * step_time
   @at += @velocity * step_time
-  @fate = @fate.after(@calm_at(field))
+  if @fate != :caught { @fate = @fate.after(@judge(field)) }
   @steps = @steps +% 1
 }
 
-// Whether it's caught in a hollow that's too far from every magnet for it ever to be calm.
+// Whether the ground just round it holds it too far from every magnet for it ever to be calm.
 pub fn Bob.is_stranded(self, field: Field) -> Bool {
-  energy = field.potential(@at) + @velocity.length_squared() / 2
-  field.magnets[..field.count].all(magnet => (magnet - @at).length() > 2 * calm_distance)
-    and Well.around(@at, calm_distance, at => field.potential(at)).holds(Vec2.zero(), energy)
+  field.clearance(@at) > 0
+    and Well
+      .around(@at, calm_distance, at => field.potential(at))
+      .holds(Vec2.zero(), @energy(field))
 }
 
 // Where it was a part of a step ago, which lets slow motion be drawn smoothly.
@@ -176,7 +230,7 @@ spec fn Bob.has_stayed(self, field: Field, end: Int, magnet: MagnetId, steps: In
 pub proof fn swings_settle_only_after_a_stay(start: Bob, field: Field, end: Int) {
   require start.fate == :roaming and end >= 0
   claim match start.after_swings(field, end).fate {
-    :roaming => true
+    :roaming | :caught => true
     :lingering(magnet, steps) => start.has_stayed(field, end, magnet, steps)
     :settled(magnet) => any at in 0..=end { start.has_stayed(field, at, magnet, 75) }
   }
@@ -184,11 +238,13 @@ pub proof fn swings_settle_only_after_a_stay(start: Bob, field: Field, end: Int)
   if end > 0 { swings_settle_only_after_a_stay(start, field, end - 1) }
 }
 
-// A swinging bob that makes such a stay is always assigned, and to that very magnet.
+// A swinging bob that makes such a stay is always assigned, and to that very magnet, unless it had
+// been caught before.
 pub proof fn every_swing_counts(start: Bob, field: Field, end: Int, magnet: MagnetId, steps: Int) {
   require start.fate == :roaming and steps >= 1 and start.has_stayed(field, end, magnet, steps)
+  require start.after_swings(field, end - steps).fate != :caught
   claim match start.after_swings(field, end).fate {
-    :roaming => false
+    :roaming | :caught => false
     :lingering(at, counted) => at == magnet and counted >= steps
     :settled(at) => at == magnet
   }
@@ -209,4 +265,12 @@ pub proof fn stops_at_its_magnet(start: Bob, field: Field, end: Int) {
   }
 
   if end > 0 { stops_at_its_magnet(start, field, end - 1) }
+}
+
+// However long a caught bob swings on, it's still caught, and so never settles.
+pub proof fn stays_caught(bob: Bob, field: Field, swings: Int) {
+  require bob.fate == :caught
+  claim bob.after_swings(field, swings).fate == :caught
+
+  if swings > 0 { stays_caught(bob, field, swings - 1) }
 }

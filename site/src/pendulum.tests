@@ -50,7 +50,7 @@ test "a bob that comes to rest far from every magnet is never assigned" {
   corners = Layout.from_spots([Spot { x: -200, y: -200 }, Spot { x: 200, y: 200 }])
     else panic("they're apart")
   bob = swung(Bob { at: vec2(0.5, -0.2) }, Field(corners, usual_friction), 5000)
-  expect bob.velocity.length() < 0.001 and bob.fate == :roaming
+  expect bob.velocity.length() < 0.001 and bob.fate == :caught
 }
 
 test "a bob that races over a magnet isn't calm there" {
@@ -193,7 +193,7 @@ fn spread_table(seed: Int) -> Field {
 }
 
 // The judge is the one that a trace uses, which looks only at the ground round the bob itself.
-test "a bob that has stopped for good away from the magnets isn't left roaming" (seed: u32) {
+test "a bob that has stopped for good away from the magnets is caught" (seed: u32) {
   set_time_limit(2m)
   for table_seed in Int(seed)..Int(seed) + 5 {
     field = spread_table(table_seed)
@@ -201,7 +201,65 @@ test "a bob that has stopped for good away from the magnets isn't left roaming" 
       bob = swung(Bob { at: random_bob(table_seed + k).at / 2 }, field, 5000)
 
       // A hollow that can't hold it against this slight push is a very shallow one.
-      if Bob { ..bob, velocity: vec2(0.02, 0) }.is_stranded(field) { expect bob.fate != :roaming }
+      if Bob { ..bob, velocity: vec2(0.02, 0) }.is_stranded(field) { expect bob.fate == :caught }
     }
   }
+}
+
+// If this bob is ever caught, checks that a twin that's never caught keeps away from every magnet.
+fn check_catch(start: Bob, field: Field) {
+  var twin = copy start
+  while twin.fate != :caught {
+    if twin.fate is :settled(_) or twin.steps > 3000 { return }
+    twin.swing(field)
+  }
+
+  for _ in 0..3000 {
+    twin.fate = :roaming
+    twin.swing(field)
+    expect field.magnets[..field.count].all(place => (place - twin.at).length() > 0.25)
+  }
+}
+
+test "a caught bob could never have reached a magnet" (seed: u32) {
+  set_time_limit(2m)
+  for table_seed in Int(seed)..Int(seed) + 5 {
+    field = spread_table(table_seed)
+    for k in 0..6 { check_catch(random_bob(table_seed + k), field) }
+  }
+}
+
+test "a bob with just enough energy to leave the hollow isn't caught" {
+  reach_mm = each(198, 199, 200)
+  field = field_of([(-reach_mm, 0), (reach_mm, 0)], each(10, 30))
+  starts = List.filled_by(100, k => Bob { at: Vec2.zero(), velocity: vec2(F32(k) * 0.003, 0) })
+  for start in starts { check_catch(start, field) }
+  expect swung(starts[0], field, 1).fate == :caught
+  expect swung(starts[99], field, 20_000).fate == :settled(1)
+}
+
+test "a hollow's brim is below all of its rim, and its floor is where a bob stops" (seed: u32) {
+  set_time_limit(2m)
+  for table_seed in Int(seed)..Int(seed) + 5 {
+    field = spread_table(table_seed)
+    Hollow { floor, well } = field.hollow else continue
+    rim = List.filled_by(7200, k => floor + direction(F32(k) * 0.000873) * well.radius)
+    expect rim.all(at => field.potential(at) > well.brim)
+    expect (swung(Bob { at: floor }, field, 5000).at - floor).length() < 0.001
+  }
+}
+
+test "a bob that's still is simply swinging, on level ground or in a very shallow hollow" {
+  field = field_of(
+    each([(-195, 0), (195, 0)], [(-197, 0), (197, 0)], [(0, -40), (35, 21), (-35, 21)]).list(),
+    usual_friction,
+  )
+  bob = swung(Bob { at: Vec2.zero() }, field, 10_000)
+  expect bob.velocity.length() < 0.001 and bob.fate == :roaming
+}
+
+test "a hollow is found even if the middle of the table slopes away from it" {
+  field = field_of([(152, 8), (-180, 71), (-118, -159)], usual_friction)
+  expect swung(Bob { at: Vec2.zero() }, field, 5000).fate == :settled(0)
+  expect swung(Bob { at: vec2(-0.5, -0.2) }, field, 5000).fate == :caught
 }
