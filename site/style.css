@@ -6,7 +6,7 @@ html, body { height: 100%; margin: 0; background: #090c1a; }
 
 main { display: grid; grid-template: 100dvh / 320px minmax(0, 1fr); max-width: none; margin: 0; padding: 0; }
 
-aside { display: flex; flex-direction: column; gap: clamp(0.7rem, 5vh - 1.5rem, 1.6rem); padding: 1rem 1.25rem; overflow-y: auto; background: #0d1122; border-right: 1px solid #ffffff14; }
+aside { display: flex; flex-direction: column; gap: clamp(0.6rem, 5vh - 1.65rem, 1.6rem); padding: 1rem 1.25rem; overflow-y: auto; background: #0d1122; border-right: 1px solid #ffffff14; }
 aside footer { margin-top: auto; }
 aside p { margin: 0; }
 aside .row { --gap: 0.4rem; }

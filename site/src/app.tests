@@ -1,7 +1,7 @@
 import test_tabs { BrowserTab, becomes_true, css, open_tab, wait }
 import vectors { vec2 }
 import ./looking {
-  Shade, brightness_at, click_at, drag, look_after, open_page, point_to, seen_at, tallies,
+  Shade, brightness_at, caught, click_at, drag, look_after, open_page, point_to, seen_at, tallies,
 }
 
 import ./dyes { dyes }
@@ -60,23 +60,21 @@ fn are_about(figures: [Int], expected: [Int]) -> Bool {
   }
 }
 
-// Opens the page with just two magnets, at these places.
-fn open_pair(coral: (F64, F64), gold: (F64, F64)) -> BrowserTab {
+// Opens the page, and drags magnets to these places. Gold and Coral start in the Triangle, and each
+// one that's added starts at (0, 120).
+fn open_table(places: [(Int, Int)]) -> BrowserTab {
   tab = open_page()
   tab.click("Remove a magnet")
-  drag(tab, (0.0, -100.0), coral)
-  drag(tab, (87.0, 50.0), gold)
+  for magnet, (x, y) in places {
+    if magnet >= 2 { tab.click("Add a magnet") }
+    drag(tab, [(0.0, -100.0), (87.0, 50.0), (0.0, 120.0)][min(magnet, 2)], (F64(x), F64(y)))
+  }
+
   tab
 }
 
-// Opens the page with its three magnets dragged so far apart that the middle is a hollow.
-fn open_wide_triangle() -> BrowserTab {
-  tab = open_page()
-  drag(tab, (0.0, -100.0), (0.0, -200.0))
-  drag(tab, (87.0, 50.0), (173.0, 100.0))
-  drag(tab, (-87.0, 50.0), (-173.0, 100.0))
-  tab
-}
+// These are so far apart that the middle is a hollow.
+const wide_triangle: List<(Int, Int)> = [(0, -200), (173, 100), (-173, 100)]
 
 fn says_all_are_caught(tab: BrowserTab) -> Bool {
   tab.is_visible("{tallies(tab)[0].with_commas()} of these are caught between the magnets.")
@@ -152,7 +150,7 @@ test "the map fills in from the magnets outward, and the tallies add up all alon
 
 test "a finished map is bare wherever a bob stopped between the magnets" {
   set_time_limit(20m)
-  tab = open_wide_triangle()
+  tab = open_table(wide_triangle)
   look_after(tab, 50s)
 
   wide = Layout.from_spots([
@@ -171,18 +169,90 @@ test "a finished map is bare wherever a bob stopped between the magnets" {
 
 test "the panel says how many of the swinging bobs are caught between the magnets" {
   set_time_limit(20m)
-  tab = open_wide_triangle()
+  tab = open_table(wide_triangle)
   wait(60s)
   expect are_about(tallies(tab), [21_334, 24_780, 28_143, 28_143, 102_400])
   expect says_all_are_caught(tab)
+
+  // A fresh square starts its own count, and all of this one lies in the hollow.
+  click_at(tab, 0.0, 0.0)
+  expect caught(tab) is none and tab.has_text(css("#scale"), "6.0 cm wide")
+  wait(60s)
+  expect tallies(tab) == [102_400, 0, 0, 0, 102_400] and says_all_are_caught(tab)
+}
+
+test "every bob that's left is caught, in a deep hollow or a shallow one" {
+  set_time_limit(20m)
+  (y, swinging, each_magnet) = each((200, 89_904, 6_248), (0, 47_212, 27_594))
+  tab = open_table([(-200, -y), (200, y)])
+  wait(60s)
+  expect are_about(tallies(tab), [swinging, each_magnet, each_magnet, 102_400])
+  expect says_all_are_caught(tab)
+}
+
+test "the caught bobs' figure rises while others swing, and never falls, even if the GPU is lost" {
+  set_time_limit(20m)
+  tab = open_table(wide_triangle)
+  var figures: List<Int> = [0]
+  for frame in 0..60 {
+    if frame == 36 { tab.lose_gpu(missing_for: 1s) }
+    wait(250ms)
+    figure = caught(tab) else 0
+    expect figures[frame] <= figure <= tallies(tab)[0] and adds_up(tallies(tab))
+    figures.push(figure)
+    if frame == 35 { expect 0 < figure < tallies(tab)[0] }
+  }
+
+  expect figures[60] > figures[36]
+}
+
+test "the line goes when the magnets are put back, and doesn't return" {
+  set_time_limit(20m)
+  tab = open_table(wide_triangle)
+  wait(60s)
+  expect caught(tab) is not none
+  tab.click("Triangle")
+  expect caught(tab) is none
+  always(() => caught(tab) is none, () => wait(40s))
+  expect are_about(tallies(tab), [0, 33_800, 34_300, 34_300, 102_400])
+}
+
+const tables_with_hollows: List<List<(Int, Int)>> = [
+  [(-200, -200), (200, 200)],
+  wide_triangle,
+  [(-200, -200), (200, 200), (200, -200), (-200, 200)],
+  [(-194, -189), (172, -92), (197, 188), (-186, -111), (-56, 194)],
+  [(-200, -200), (200, 200), (200, -200), (-200, 200), (130, 200), (-130, -200)],
+]
+
+test "in a 1280 by 720 window the panel fits with the line, which moves no button" {
+  set_time_limit(20m)
+  magnets = each(2..=6)
+  tab = open_table(tables_with_hollows[magnets - 2])
+
+  // Every bob of this square is caught, which makes the line as long as it can be.
+  click_at(tab, 0.0, 0.0)
+  tab.resize(1280, 720)
+  buttons = tab.bounding_boxes(css("aside button"))
+  expect caught(tab) is none and becomes_true(10s, () => caught(tab) == some(102_400))
+  expect tab.bounding_boxes(css("aside button")) == buttons
+
+  // The panel has 16 pixels of padding at its foot.
+  foot = tab.bounding_box(css("aside footer"))
+  expect foot.y + foot.height + 16.0 <= 720.0 and not tab.overflows_horizontally(css("aside"))
+
+  rows = tab.bounding_boxes(css(".tallies li"))
+  (line, list) = (tab.bounding_box(css(".tallies small")), tab.bounding_box(css(".tallies")))
+  expect rows.size == magnets + 2 and rows[0].y + 14.0 < line.y < rows[1].y - 12.0
+  expect rows.all(row => row.y + row.height <= list.y + list.height + 0.1)
 }
 
 test "bobs that dawdle in an almost level middle are swung on until they settle" {
   set_time_limit(20m)
-  tab = open_pair((-195.0, 0.0), (195.0, 0.0))
-  wait(45s)
+  tab = open_table([(-195, 0), (195, 0)])
+  always(() => caught(tab) is none, () => wait(45s))
   expect tallies(tab)[0] > 10_000
-  wait(105s)
+  always(() => caught(tab) is none, () => wait(105s))
   [swinging, coral, gold, _] = tallies(tab) else panic("there should be four rows")
   expect swinging < 600 and are_about([coral, gold], [51_050, 51_050])
 }
@@ -234,6 +304,7 @@ test "each of six magnets gets its share of the bobs" {
   for _ in 0..3 { tab.click("Add a magnet") }
   expect becomes_true(60s, () => tallies(tab)[0] == 0)
   expect are_about(tallies(tab), [0, 14_126, 28_887, 28_887, 13_148, 8_676, 8_676, 102_400])
+  expect caught(tab) is none
 }
 
 test "the figures add up at every frame, as the table is changed under a count" {

@@ -14,3 +14,8 @@ test "there's one tally for each magnet on the table" {
   expect Census.of([:settled(2)], 3).tallies == [0, 0, 1]
   expect Census.all_swinging(9, 2).tallies == [0, 0]
 }
+
+test "caught bobs are counted among the swinging ones" {
+  census = Census.of([:caught, :roaming, :settled(1), :caught, :lingering(0, 3)], 2)
+  expect (census.swinging, census.caught) == (4, 2) and census.tallies == [0, 1]
+}

@@ -36,7 +36,9 @@ pub type Lesson {
   // An id is never used again for other bobs, and a new release inherits no count.
   claim every method {
     @latest.is_same_as(old @latest)
-      or (@latest.id > old @latest.id and @latest.census.swinging == 102_400)
+      or (@latest.id > old @latest.id
+        and @latest.census.swinging == 102_400
+        and @latest.census.caught == 0)
   }
   // A change to the table leaves no older map or trace behind.
   claim every method {

@@ -59,6 +59,12 @@ pub fn tallies(tab: BrowserTab) -> List<Int> {
     .map(text => text.replace(",", "").to_int() else panic("not a number"))
 }
 
+// The figure in the line about the caught bobs, if that's shown.
+pub fn caught(tab: BrowserTab) -> Int? {
+  (figure, _) = (try tab.texts(css(".tallies small")).first()).cut(' ')
+  figure.replace(",", "").to_int() else panic("not a number")
+}
+
 pub fn point_to(tab: BrowserTab, x_mm: F64, y_mm: F64) {
   (x, y) = pixel_of(tab, x_mm, y_mm)
   tab.point_at(css("#table"), x, y)

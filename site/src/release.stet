@@ -50,6 +50,7 @@ pub spec fn Release.is_same_as(self, other: Release) -> Bool {
 
 pub fn Release.new(id: Int, take rig: Rig, square: Square) -> Release {
   claim result.id == id and identical(result.rig, rig) and result.census.swinging == 102_400
+  claim result.census.caught == 0
 
   Release {
     id,
