@@ -15,15 +15,15 @@ import ./square { whole_table }
 with test_tabs
 
 // Checks the picture against bobs that are swung on the CPU, and returns where the ones that it
-// checked ended. It passes over the magnets, and places near a border, where one pixel blends
-// several stitches.
+// checked ended. It passes over the magnets, the caught bobs' arrows, and places near a border,
+// where one pixel blends several stitches.
 fn check_map(tab: BrowserTab, field: Field) -> List<MagnetId?> {
   var checked = List<MagnetId?>()
+  var covered = field.magnets[..field.count].list()
+  if field.hollow is some(hollow) { covered.push(hollow.floor) }
   for k in 0..144 {
     (x, y) = (F64(k % 12) * 40.0 - 215.0, F64(k / 12) * 40.0 - 230.0)
-    if field.magnets[..field.count].any(at => (at.to_f64() * 100.0 - vec2(x, y)).length() < 27.0) {
-      continue
-    }
+    if covered.any(at => (at.to_f64() * 100.0 - vec2(x, y)).length() < 27.0) { continue }
 
     endings = List.filled_by(9, n => {
       start = vec2(x + F64(n % 3 - 1) * 1.5, y + F64(n / 3 - 1) * 1.5) / 100.0
@@ -78,6 +78,14 @@ const wide_triangle: List<(Int, Int)> = [(0, -200), (173, 100), (-173, 100)]
 
 fn says_all_are_caught(tab: BrowserTab) -> Bool {
   tab.is_visible("{tallies(tab)[0].with_commas()} of these are caught between the magnets.")
+}
+
+// Whether four pale arrows, with gaps between them, point in at this place.
+fn is_marked(tab: BrowserTab, x: F64, y: F64) -> Bool {
+  [(1.0, 1.0), (1.0, -1.0), (-1.0, -1.0), (-1.0, 1.0)].all(((across, down)) => {
+    [12.0, 20.0, 30.0].all(out => seen_at(tab, x + across * out, y + down * out) == :pale)
+      and seen_at(tab, x + (across + down) * 12.0, y + (down - across) * 12.0) != :pale
+  })
 }
 
 test "a browser with no GPU is told what the page needs" {
@@ -170,15 +178,27 @@ test "a finished map is bare wherever a bob stopped between the magnets" {
 test "the panel says how many of the swinging bobs are caught between the magnets" {
   set_time_limit(20m)
   tab = open_table(wide_triangle)
-  wait(60s)
+  look_after(tab, 60s)
   expect are_about(tallies(tab), [21_334, 24_780, 28_143, 28_143, 102_400])
-  expect says_all_are_caught(tab)
+  expect says_all_are_caught(tab) and is_marked(tab, 0.0, 0.0)
 
   // A fresh square starts its own count, and all of this one lies in the hollow.
   click_at(tab, 0.0, 0.0)
   expect caught(tab) is none and tab.has_text(css("#scale"), "6.0 cm wide")
-  wait(60s)
+  look_after(tab, 60s)
   expect tallies(tab) == [102_400, 0, 0, 0, 102_400] and says_all_are_caught(tab)
+  for x in [-200.0, -100.0, 100.0, 200.0] {
+    expect [-200.0, 0.0, 200.0].all(y => seen_at(tab, x, y) == :dark)
+  }
+}
+
+test "the mark is where the caught bobs gather, and waits until there are some" {
+  set_time_limit(20m)
+  tab = open_table([(152, 8), (-180, 71), (-118, -159)])
+  look_after(tab, 1s)
+  expect caught(tab) is none and not is_marked(tab, -51.2, -22.8)
+  look_after(tab, 20s)
+  expect is_marked(tab, -51.2, -22.8) and not is_marked(tab, 0.0, 0.0)
 }
 
 test "every bob that's left is caught, in a deep hollow or a shallow one" {
@@ -206,14 +226,17 @@ test "the caught bobs' figure rises while others swing, and never falls, even if
   expect figures[60] > figures[36]
 }
 
-test "the line goes when the magnets are put back, and doesn't return" {
+test "the line and the mark go when the magnets are put back, and don't return" {
   set_time_limit(20m)
   tab = open_table(wide_triangle)
   wait(60s)
   expect caught(tab) is not none
   tab.click("Triangle")
   expect caught(tab) is none
-  always(() => caught(tab) is none, () => wait(40s))
+  look_after(tab, 250ms)
+  expect not is_marked(tab, 0.0, 0.0)
+  always(() => caught(tab) is none, () => look_after(tab, 40s))
+  expect not is_marked(tab, 0.0, 0.0)
   expect are_about(tallies(tab), [0, 33_800, 34_300, 34_300, 102_400])
 }
 
@@ -250,8 +273,8 @@ test "in a 1280 by 720 window the panel fits with the line, which moves no butto
 test "bobs that dawdle in an almost level middle are swung on until they settle" {
   set_time_limit(20m)
   tab = open_table([(-195, 0), (195, 0)])
-  always(() => caught(tab) is none, () => wait(45s))
-  expect tallies(tab)[0] > 10_000
+  always(() => caught(tab) is none, () => look_after(tab, 45s))
+  expect tallies(tab)[0] > 10_000 and not is_marked(tab, 0.0, 0.0)
   always(() => caught(tab) is none, () => wait(105s))
   [swinging, coral, gold, _] = tallies(tab) else panic("there should be four rows")
   expect swinging < 600 and are_about([coral, gold], [51_050, 51_050])

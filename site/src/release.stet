@@ -1,5 +1,5 @@
 // One release of a square of bobs, as the CPU knows it. The GPU's handkerchief follows its clock.
-import shading { smoothstep }
+import shading { Vec2, smoothstep }
 import ./census { Census }
 import ./fate { Fate }
 import ./pendulum { step_time }
@@ -72,6 +72,11 @@ pub fn Release.record(edit self, fates: [Fate]) {
   if @tangle is none and (@census.swinging == 0 or @is_ripe()) {
     @tangle = tangles.most_tangled(@square, fates)
   }
+}
+
+// Where the caught bobs gather, once any have been counted.
+pub fn Release.gathering_place(self) -> Vec2? {
+  if @census.caught > 0 { @rig.field.hollow?.floor } else { none }
 }
 
 pub fn Release.is_over(self) -> Bool { @end is some(last) and @clock >= last }

@@ -1,7 +1,7 @@
-// Thin outlines that point things out.
+// Outlines and arrows that point things out.
 import gpu
 import graphics { RenderPass }
-import shading { Quad, Rgba, Vec2, saturate, smoothstep, step, white }
+import shading { Quad, Rgba, Vec2, saturate, smoothstep, step, vec2, white }
 import ../lens { Lens }
 import ../square { Square }
 
@@ -27,6 +27,28 @@ pub fn draw_tether(edit pass: RenderPass, lens: Lens, extent: Square) {
       * step(radius, from_center)
     (ring + line * (0.3 * (1 - ring.a))) * strength
   })
+}
+
+// Four bold arrows that point in at a place, and leave it in view. Like a magnet, they keep their
+// size at any zoom. They're white and open, since magnets are round and paint has a color.
+pub fn draw_arrows(edit pass: RenderPass, lens: Lens, place: Vec2) {
+  size = lens.magnet_radius()
+  pass.draw_quads(
+    gpu.Buffer.of([lens.to_picture(place)]),
+    :premultiplied,
+    center => Quad.square(center, size * 3 + lens.line_width() * 4),
+    (pixel, center) => {
+      // The picture is folded into eighths, each of which has a shaft and one barb.
+      offset = (pixel.position_2d() - center).map(x => x.abs()) / size
+      folded = vec2(max(offset.x, offset.y), min(offset.x, offset.y))
+      tip = vec2(0.7, 0.7)
+      distance = min(
+        distance_to_line(folded, tip, vec2(2.6, 2.6)),
+        distance_to_line(folded, tip, vec2(1.8, 0.7)),
+      )
+      outline(max(distance - 0.13, 0) * size, lens)
+    },
+  )
 }
 
 // A white line with a dark edge, which shows on any color. `offset` is in pixels from its middle.
