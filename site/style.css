@@ -19,7 +19,7 @@ section { display: grid; gap: 0.55rem; }
 .handles { display: flex; }
 .handles button { width: 1.2rem; min-width: 0; height: 1.5rem; min-height: 0; padding: 0; border: 0; background: radial-gradient(circle, currentColor 0.33rem, transparent 0.38rem); box-shadow: none; }
 #hint, #scale { min-height: 2lh; }
-.slider { display: flex; gap: 0.8rem; align-items: center; font-weight: 400; }
+.slider { display: flex; gap: 0.8rem; align-items: center; font-weight: 400; font-variant-numeric: tabular-nums; }
 .slider input { flex: 1; }
 
 .scene { position: relative; overflow: hidden; }

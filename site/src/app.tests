@@ -321,6 +321,15 @@ test "there's a tally for each magnet on the table" {
   expect tallies(tab) == [102_400, 0, 0, 102_400] and tab.is_disabled("Remove a magnet")
 }
 
+test "the friction's value is shown beside its slider" {
+  tab = open_tab("/")
+  expect tab.is_visible("Friction 15")
+  tab.click("Star")
+  expect tab.is_visible("Friction 21")
+  tab.type("Friction", "30")
+  expect tab.is_visible("Friction 30") and tab.attribute("Friction", "max") == some("30")
+}
+
 test "each of six magnets gets its share of the bobs" {
   set_time_limit(10m)
   tab = open_page()

@@ -51,9 +51,10 @@ pub view Setup(edit lesson: Lesson) {
       }
     </div>
     <label class="slider">
-      "Friction"
+      <span>"Friction {@lesson.friction()}"</span>
       <input
         type="range"
+        aria-label="Friction"
         min={least_friction}
         max={most_friction}
         value={@lesson.friction()}
