@@ -30,6 +30,7 @@ figure { position: absolute; right: 0.8rem; bottom: 0.8rem; width: 32vmin; margi
 figure.absent { visibility: hidden; }
 figcaption { margin: 0; padding: 0.3rem; color: var(--foreground); font-size: 0.8rem; font-variant-numeric: tabular-nums; line-height: 1.25; text-align: center; }
 #inset { display: block; width: 100%; height: 32vmin; }
+dialog { width: 38rem; }
 .no-gpu { position: absolute; inset: 45% 1rem auto; text-align: center; }
 
 @media (max-width: 720px) and (orientation: portrait) {

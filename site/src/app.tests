@@ -486,12 +486,28 @@ test "two bobs can be traced without a mouse" {
   expect tab.texts(css("#hint")) == ["Two bobs start 1.5 mm apart. Both end at Coral."]
 }
 
-test "the help says when a bob has settled" {
+test "the help says when a bob has settled, and when it's caught" {
   tab = open_tab("/")
   tab.press("?")
   expect tab.has_text(css("dialog"), "within 2.5 cm of one magnet")
+  expect tab.has_text(css("dialog"), "The line under Swinging says how many are caught")
   tab.click("Close")
   expect tab.count(css("dialog")) == 0
+}
+
+test "in a 1280 by 720 window the help is seen whole" {
+  tab = open_tab("/")
+  tab.resize(1280, 720)
+  tab.press("?")
+  (dialog, words) = (tab.bounding_box(css("dialog")), tab.bounding_box(css("dialog .stack")))
+  expect dialog.y < words.y and words.y + words.height < dialog.y + dialog.height <= 720.0
+}
+
+test "on a phone the help opens at its start" {
+  tab = open_tab("/")
+  tab.resize(390, 700)
+  tab.press("?")
+  expect tab.bounding_box(css("dialog")).y < tab.bounding_box(css("dialog h2")).y
 }
 
 test "drops of dye fly in from their magnet's side, ahead of the paint" {

@@ -6,7 +6,8 @@ import ../commands { commands }
 pub view Help(on.close) {
   <Dialog aria-label="How it works" on.close={on.close()}>
     <div class="stack">
-      <h2>"How it works"</h2>
+      // With the focus on Close, a small screen would open it scrolled to the end.
+      <h2 tabindex="-1" autofocus>"How it works"</h2>
       <p>
         "You’re looking down on a pendulum that swings over magnets. Each point of the cloth is a "
         "separate try, let go from rest, and no bob feels any other."
@@ -14,8 +15,14 @@ pub view Help(on.close) {
       <p>
         "A bob has settled once it has stayed slow, and within 2.5 cm of one magnet, for more than "
         "a whole swing, with too little energy to get away. Its starting point then takes that "
-        "magnet’s color, in a deeper shade if it was late. One that stops between the magnets "
-        "paints nothing, and counts as swinging."
+        "magnet’s color, in a deeper shade if it was late."
+      </p>
+      <p>
+        "Distant magnets can leave a hollow between them. A bob with too little energy to climb "
+        "out is caught: it can never settle, so it paints nothing and still counts as swinging. "
+        "The line under Swinging says how many are caught, and four arrows point to where they "
+        "gather. When the two figures match, the map is finished. In a very shallow hollow there’s "
+        "no telling, so those bobs aren’t counted as caught."
       </p>
       <p>
         "Scroll or pinch to zoom, and drag to look around. While the table has the focus, the "
