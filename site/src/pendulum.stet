@@ -192,6 +192,7 @@ pub fn Bob.swing(edit self, field: Field) {
 
   // Neither being slow nor having swung for a long time is enough to be caught.
   claim if @fate == :caught { old @fate == :caught or @is_confined(field) }
+  claim if @is_confined(field) and @calm_at(field) is none { @fate is :caught | :settled(_) }
 
   if @fate is :settled(_) { return }
   @velocity += (field.force(@at) - @velocity * field.friction) * step_time
