@@ -6,12 +6,12 @@ import ./lengths
 import ./pendulum { Bob, Field }
 import ./square { Point, Square }
 
-// A bob that hasn't settled after a round of steps may be stranded. If it isn't, it's followed for
-// a few more rounds, since a trace is worked out afresh at every move of the pointer.
+// A bob that hasn't settled after a round of steps may be caught. If it isn't, it's followed for
+// only a few more rounds, since a trace is worked out afresh at every move of the pointer.
 const steps_per_round = 5000
 const most_rounds = 4
 
-pub type Ending = settled(MagnetId) | stranded | unknown
+pub type Ending = settled(MagnetId) | caught | unknown
 
 pub fn Ending.magnet(self) -> MagnetId? {
   if self is :settled(magnet) { magnet } else { none }
@@ -31,7 +31,7 @@ fn Trace.new(start: Point, field: Field) -> Trace {
       }
     }
 
-    if bob.is_stranded(field) { return Trace { path, ending: :stranded } }
+    if bob.fate == :caught { return Trace { path, ending: :caught } }
   }
 
   Trace { path, ending: :unknown }
@@ -65,7 +65,7 @@ pub fn Pair.story(self) -> Text {
 fn place(ending: Ending) -> Text? {
   match ending {
     :settled(magnet) => "at {dyes[magnet].name}"
-    :stranded => "between the magnets"
+    :caught => "between the magnets"
     :unknown => none
   }
 }

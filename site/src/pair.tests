@@ -46,7 +46,7 @@ test "a traced bob that's said to end between the magnets would stay there" (
   if traced.story().contains("Both end between the magnets") {
     var twin = Bob { at: traced.first.at(0) }
     for _ in 0..40_000 { twin.swing(field) }
-    expect twin.at.length() < 1
+    expect twin.at.length() < 1 and twin.fate == :caught
   }
 }
 
@@ -58,6 +58,13 @@ test "a pair is said to end between the magnets only if it's caught there" {
   expect Pair(Square { center: vec2(0.0, 0.1), width: 0.01 }, vec2(0.0, 0.1), two_magnets(195, 30))
       .story()
     == "Two bobs start 3.1 µm apart. It would take too long to follow both to the end."
+}
+
+test "bobs in a hollow that's too shallow to tell aren't said to end between the magnets" {
+  field = two_magnets(each(196, 197), 15)
+  expect field.hollow is none
+  expect Pair(whole_table, vec2(0.0, 0.5), field).story()
+    == "Two bobs start 1.5 mm apart. It would take too long to follow both to the end."
 }
 
 test "in the finest square, a traced bob ends at the magnet that paints its stitch" {

@@ -201,14 +201,6 @@ pub fn Bob.swing(edit self, field: Field) {
   @steps = @steps +% 1
 }
 
-// Whether the ground just round it holds it too far from every magnet for it ever to be calm.
-pub fn Bob.is_stranded(self, field: Field) -> Bool {
-  field.clearance(@at) > 0
-    and Well
-      .around(@at, calm_distance, at => field.potential(at))
-      .holds(Vec2.zero(), @energy(field))
-}
-
 // Where it was a part of a step ago, which lets slow motion be drawn smoothly.
 pub fn Bob.was_at(self, steps_ago: F32) -> Vec2 { @at - @velocity * (steps_ago * step_time) }
 

@@ -192,7 +192,15 @@ fn spread_table(seed: Int) -> Field {
   field_of(spots.map(spot => (spot.x, spot.y)), 10 + seed % 21)
 }
 
-// The judge is the one that a trace uses, which looks only at the ground round the bob itself.
+// Whether the ground just round it holds it too far from every magnet for it ever to be calm.
+fn Bob.is_stranded(self, field: Field) -> Bool {
+  field.clearance(@at) > 0
+    and Well
+      .around(@at, calm_distance, at => field.potential(at))
+      .holds(Vec2.zero(), @energy(field))
+}
+
+// The judge knows nothing of the table's hollow, and looks only at the ground round the bob itself.
 test "a bob that has stopped for good away from the magnets is caught" (seed: u32) {
   set_time_limit(2m)
   for table_seed in Int(seed)..Int(seed) + 5 {
