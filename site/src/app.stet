@@ -56,17 +56,19 @@ task play {
     stage.catch_up(@lesson)
     pictures.draw_table(canvas, stage, @lesson, @offered)
     pictures.draw_inset(inset_canvas, stage, @lesson)
-    if not count_bobs.running and stage.new_fates(@lesson.latest) is some(fates) {
-      count_bobs(@lesson.latest.id, fates)
+    if not count_bobs.running
+        and stage.next_to_count(@lesson) is some(release)
+        and stage.new_fates(release) is some(fates) {
+      count_bobs(release.id, fates)
     }
   }
 }
 
-// Reads every bob's fate back from the GPU, a few times a second.
+// Reads one release's fates back from the GPU, a few times a second.
 action count_bobs(release_id: Int, fates: gpu.Buffer<Fate>) {
   skip if running
 
-  // Another release may have become the latest during the wait.
+  // Another release may have been made or chosen during the wait.
   claim before Lesson.record(_, credited) { credited == release_id }
 
   counted = await fates.read()

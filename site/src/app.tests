@@ -190,6 +190,42 @@ test "the panel says how many of the swinging bobs are caught between the magnet
   for x in [-200.0, -100.0, 100.0, 200.0] {
     expect [-200.0, 0.0, 200.0].all(y => seen_at(tab, x, y) == :dark)
   }
+
+  tab.click("×1")
+  expect are_about(tallies(tab), [21_334, 24_780, 28_143, 28_143, 102_400])
+  expect says_all_are_caught(tab)
+}
+
+test "the line and the mark are the chosen map's" {
+  set_time_limit(20m)
+  tab = open_table(wide_triangle)
+  expect becomes_true(20s, () => caught(tab) is not none)
+
+  // This square is beside Gold, and none of its bobs is caught.
+  click_at(tab, 173.0, 140.0)
+  tab.click("Pause")
+  tab.click("×1")
+  look_after(tab, 1s)
+  expect caught(tab) is not none and is_marked(tab, 0.0, 0.0)
+
+  // Scrolling holds the view where it is.
+  tab.click("×8")
+  tab.scroll_by(css("#table"), 0.0, 1.0)
+  look_after(tab, 1s)
+  expect caught(tab) is none and not is_marked(tab, 0.0, 0.0)
+  expect seen_at(tab, 0.0, -200.0) == :coral
+}
+
+test "a × button chooses its map and shows as pressed, and a fresh release chooses itself" {
+  tab = open_tab("/")
+  for _ in 0..4 { tab.press_in(css("#table"), "+") }
+  tab.press("r")
+  [_, inner] = tab.texts(css(".levels button")) else panic("there should be two buttons")
+  pressed = css(".levels [aria-pressed=true]")
+  expect tab.texts(pressed) == [inner] and not tab.has_text(css("#scale"), "48 cm wide")
+  tab.click("×1")
+  for key in ["+", "left"] { tab.press_in(css("#table"), key) }
+  expect tab.texts(pressed) == ["×1"] and tab.has_text(css("#scale"), "48 cm wide")
 }
 
 test "the mark is where the caught bobs gather, and waits until there are some" {

@@ -18,10 +18,11 @@ const dive_factor = 8.0
 type Aim = following | visiting(Square) | free
 
 // `earlier` has the wider releases that the latest lies in, with the widest first, and
-// `backdrop_light` is how brightly their maps are shown.
+// `backdrop_light` is how brightly their maps are shown. The panel describes the chosen release.
 pub type Lesson {
   pub readonly latest: Release,
   earlier: List<Release> = [],
+  chosen_id: Int,
   pub readonly camera: Camera,
   aim: Aim = :following,
   pub readonly backdrop_light: F32 = 1,
@@ -33,6 +34,15 @@ pub type Lesson {
 }
   // Every map that's kept was made on the table as it stands now.
   claim every wider in @earlier { identical(wider.rig, @latest.rig) and wider.id < @latest.id }
+  // The chosen map is one of those that are kept, and a fresh release chooses itself.
+  claim @chosen_id == @latest.id or @earlier.any(wider => wider.id == @chosen_id)
+  claim every method {
+    if @latest.id != old @latest.id { @chosen_id == @latest.id }
+  }
+  // Nothing else chooses a map, but for its button and handing the camera back to the tour.
+  claim every method except [choose, sit_back] {
+    if @latest.id == old @latest.id { @chosen_id == old @chosen_id }
+  }
   // An id is never used again for other bobs, and a new release inherits no count.
   claim every method {
     @latest.is_same_as(old @latest)
@@ -55,9 +65,16 @@ pub type Lesson {
   claim every method except [record] {
     if @latest.id == old @latest.id { @latest.census == old @latest.census }
   }
+  claim every method except [record] {
+    every wider in @earlier {
+      (old @earlier + [old @latest]).any(
+        was => wider.is_same_as(was) and wider.census == was.census
+      )
+    }
+  }
 
 pub fn Lesson.new() -> Lesson {
-  Lesson { latest: Release(0, Preset.triangle.rig(), whole_table), camera: Camera() }
+  Lesson { latest: Release(0, Preset.triangle.rig(), whole_table), chosen_id: 0, camera: Camera() }
 }
 
 // The table is the latest release's own, so it can't be changed without making another.
@@ -68,6 +85,12 @@ pub fn Lesson.friction(self) -> Friction { @latest.rig.friction }
 pub fn Lesson.field(self) -> Field { @latest.rig.field }
 
 pub fn Lesson.releases(self) -> List<Release> { @earlier + [@latest] }
+
+pub fn Lesson.chosen(self) -> read Release {
+  claim result.id == @chosen_id and @releases().any(kept => identical(kept, result))
+
+  @earlier.first_where(wider => wider.id == @chosen_id) else @latest
+}
 
 // Earlier releases swing on unseen, so that their maps are finished too.
 pub fn Lesson.advance(edit self, seconds: F64) {
@@ -99,15 +122,24 @@ fn Lesson.wanted_backdrop_light(self) -> F32 {
 }
 
 // Takes in the fates that were read back from the GPU. They arrive late, so they may be those of a
-// release that has been replaced.
+// release that has been dropped.
 pub fn Lesson.record(edit self, release_id: Int, fates: [Fate]) {
-  claim if release_id == old @latest.id {
-    @latest.census.is_count_of(fates)
-  } else {
-    identical(self, old self)
+  spec before = old @releases()
+  claim every k, kept in @releases() {
+    kept.is_same_as(before[k])
+      and (if kept.id == release_id {
+        kept.census.is_count_of(fates)
+      } else {
+        identical(kept, before[k])
+      })
   }
 
+  claim if before.all(kept => kept.id != release_id) { identical(self, old self) }
+
   if release_id == @latest.id { @latest.record(fates) }
+  for edit wider in @earlier {
+    if wider.id == release_id { wider.record(fates) }
+  }
 }
 
 // ## Releasing
@@ -122,6 +154,7 @@ pub fn Lesson.release(edit self, wanted: Square) {
   })
 
   @latest = Release(@latest.id + 1, @latest.rig, fresh)
+  @chosen_id = @latest.id
 }
 
 // Gets ready to follow the next release.
@@ -140,6 +173,7 @@ fn Lesson.start_over_on(edit self, take rig: Rig) {
   @watch_afresh()
   @earlier = []
   @latest = Release(@latest.id + 1, rig, whole_table)
+  @chosen_id = @latest.id
 }
 
 // The square that a click at this point would release.
@@ -149,7 +183,18 @@ pub fn Lesson.square_at(self, point: Point) -> Square {
 
 // ## Looking around
 
-pub fn Lesson.visit(edit self, goal: Square) { @aim = :visiting(goal) }
+// Chooses a map and goes there, unless it has been dropped.
+pub fn Lesson.choose(edit self, release_id: Int) {
+  claim if @releases().any(kept => kept.id == release_id) {
+    @chosen().id == release_id
+  } else {
+    identical(self, old self)
+  }
+
+  releases = @releases()
+  wanted = releases.first_where(kept => kept.id == release_id) else return
+  (@chosen_id, @aim) = (release_id, :visiting(wanted.square))
+}
 
 pub fn Lesson.drag_view(edit self, shift: Point, around: Point, scale: F64) {
   @camera.drag(shift, around, scale)
@@ -174,10 +219,10 @@ pub fn Lesson.is_being_explored(self) -> Bool {
   @aim != :following or @tool != :square or @is_sliding_magnet
 }
 
-// Puts down the tools, and hands the camera back.
+// Puts down the tools, and hands the camera back to the latest release.
 pub fn Lesson.sit_back(edit self) {
   @pick_up(:square)
-  (@aim, @is_paused) = (:following, false)
+  (@aim, @is_paused, @chosen_id) = (:following, false, @latest.id)
 }
 
 // ## Setting up the table

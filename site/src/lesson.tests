@@ -94,3 +94,31 @@ test "the maps are kept if the table is set up just as it was" {
 
   expect lesson.releases().map(one => one.id) == before.map(one => one.id)
 }
+
+test "a map stays chosen while the view moves, until there's a fresh release" {
+  var lesson = Lesson()
+  lesson.release(patch(1, 0.6))
+  expect lesson.chosen().square == patch(1, 0.6)
+  lesson.choose(0)
+  run_for(edit lesson, 3)
+  expect lesson.chosen().square == whole_table and lesson.camera.in_view == whole_table
+  lesson.drag_view(Point.zero(), patch(1, 0.6).center, 8.0)
+  expect lesson.chosen().square == whole_table
+
+  lesson.release(patch(-1, 0.6))
+  lesson.choose(1)  // That one has just been dropped.
+  expect lesson.chosen().square == patch(-1, 0.6)
+}
+
+test "a count goes to its own map, whichever is chosen when it arrives" {
+  var lesson = Lesson()
+  lesson.release(patch(1, 0.6))
+  lesson.release(patch(1, 0.1))
+  counted = each(0..3)
+  lesson.choose(each(0..3))
+  lesson.record(counted, all_at_gold())
+  for id in 0..3 {
+    lesson.choose(id)
+    expect lesson.chosen().census.tallies == [0, if id == counted { 102_400 } else { 0 }, 0]
+  }
+}

@@ -11,10 +11,14 @@ import ./release { Release }
 // A browser gives up on a GPU that's kept busy for too long at once.
 const most_steps_a_frame = 200
 
-// There's one handkerchief for each release, by its id.
-pub type Stage { handkerchiefs: Map<Int, Handkerchief>, last_counted: (Int, u32)? = none }
+// The chosen release is counted about this many times as often as any other.
+const chosen_weight = 4
 
-pub fn Stage.new() -> Stage { Stage { handkerchiefs: Map() } }
+// There's one handkerchief for each release, by its id. `last_counted` has the step at which its
+// fates were last asked for.
+pub type Stage { handkerchiefs: Map<Int, Handkerchief>, last_counted: Map<Int, u32> }
+
+pub fn Stage.new() -> Stage { Stage { handkerchiefs: Map(), last_counted: Map() } }
 
 // How many steps the bobs of the release with this id have taken.
 spec fn Stage.steps_taken(self, id: Int) -> Int { @handkerchiefs.get(id)?.steps else 0 }
@@ -30,6 +34,7 @@ pub fn Stage.catch_up(edit self, lesson: Lesson) {
 
   releases = lesson.releases()
   @handkerchiefs.retain((id, _) => releases.any(release => release.id == id))
+  @last_counted.retain((id, _) => releases.any(release => release.id == id))
   for at, release in releases {
     invariant every done in releases[..at] { @has_swung_on(old self, done) }
     invariant every one in releases { @steps_taken(one.id) >= (old self).steps_taken(one.id) }
@@ -60,18 +65,32 @@ fn Stage.handkerchief(self, release: Release) -> read Handkerchief {
 
 pub fn Stage.bobs(self, release: Release) -> read Grid<Bob> { @handkerchief(release).bobs }
 
-// The fates to count. It's none while the bobs are catching up, or if none has moved since they
+// A release has nothing to count while its bobs are catching up, or if none has moved since they
 // were last asked for.
+fn Stage.has_new_fates(self, release: Release) -> Bool {
+  steps = @handkerchief(release).steps
+  steps >= release.steps_due()
+    and release.census.swinging > 0
+    and @last_counted.get(release.id) != some(steps)
+}
+
+// The releases take turns, so that a wider map's figures are ready when it's chosen.
+pub fn Stage.next_to_count(self, lesson: Lesson) -> Release? {
+  waiting = lesson.releases().filter(release => @has_new_fates(release))
+  waiting.max_by(release => {
+    uncounted = Int(release.steps_due()) - (@last_counted.get(release.id) else 0)
+    if release.id == lesson.chosen().id { uncounted * chosen_weight } else { uncounted }
+  })
+}
+
+// The fates to count, if there are new ones.
 pub fn Stage.new_fates(edit self, release: Release) -> gpu.Buffer<Fate>? {
   // A count is never of an earlier moment than the release has reached.
   claim if result is not none {
     @handkerchiefs.get(release.id) is some(counted) and counted.steps >= release.steps_due()
   }
 
-  steps = @handkerchief(release).steps
-  if steps < release.steps_due() { return none }
-  moment = (release.id, steps)
-  if release.census.swinging == 0 or @last_counted == some(moment) { return none }
-  @last_counted = moment
+  if not @has_new_fates(release) { return none }
+  @last_counted[release.id] = @handkerchief(release).steps
   @handkerchief(release).fates()
 }

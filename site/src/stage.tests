@@ -40,3 +40,33 @@ test "the fates are offered once for each release and step" {
   stage.catch_up(lesson)
   expect stage.new_fates(lesson.latest) is not none
 }
+
+test "every unfinished map gets its turn to be counted, and the chosen one gets the most" {
+  set_time_limit(2m)
+  var stage = Stage(), lesson = Lesson(), turns = [0, 0, 0]
+  for width in [2.4, 1.2] { lesson.release(Square { center: vec2(0.0, 0.0), width }) }
+  chosen = each(0, 2)
+  lesson.choose(chosen)
+  for seconds in [1.6, 0.5] { lesson.advance(seconds) }
+  for _ in 0..12 {
+    lesson.advance(0.1)
+    stage.catch_up(lesson)
+    release = stage.next_to_count(lesson) else panic("they've all moved")
+    expect stage.new_fates(release) is not none
+    turns[release.id] += 1
+  }
+
+  expect turns.all(count => count >= 2) and turns[chosen] >= 6
+}
+
+test "while the lesson is paused, each map is counted once more" {
+  var stage = Stage(), lesson = Lesson(), counted = List<Int>()
+  lesson.release(Square { center: vec2(0.0, 0.0), width: 2.4 })
+  set_going(edit stage, edit lesson)
+  while stage.next_to_count(lesson) is some(release) {
+    expect stage.new_fates(release) is not none
+    counted.push(release.id)
+  }
+
+  expect counted == [1, 0]
+}

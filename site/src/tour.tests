@@ -40,7 +40,7 @@ test "the tour stops when someone takes over" {
   tour.switch(true, edit lesson)
   match each(0..4) {
     0 => lesson.add_magnet()
-    1 => lesson.visit(whole_table)
+    1 => lesson.choose(0)
     2 => lesson.slide_magnet(0, lesson.layout().spots[0])
     else => lesson.pick_up(:pair)
   }
@@ -104,4 +104,12 @@ test "from any depth, the tour dives only deeper, and moves on after two dives a
   }
 
   expect lesson.layout() == Preset.cross.layout()
+}
+
+test "switching the tour on chooses the map that it shows" {
+  var tour = Tour(), lesson = Lesson()
+  lesson.release(magnified(8.0))
+  lesson.choose(0)
+  tour.switch(true, edit lesson)
+  expect lesson.chosen().square == magnified(8.0)
 }

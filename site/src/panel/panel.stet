@@ -16,7 +16,8 @@ pub view Panel(edit lesson: Lesson, children: view()) {
         "spot where it started in its magnet’s color."
       </p>
     </header>
-    <Tallies census={@lesson.latest.census}/>
+    // With a key, the bars don't slide from one map's figures to another's.
+    <Tallies key={@lesson.chosen().id} census={@lesson.chosen().census}/>
     <div class="row">
       <button class="primary" on.click={@lesson.release_in_view()}>"Release here"</button>
       <button on.click={@lesson.start_over()}>"Start over"</button>
