@@ -25,6 +25,18 @@ pub fn Fate.resting_place(self) -> MagnetId? {
   if self is :settled(magnet) { magnet } else { none }
 }
 
+// Where a bob ends: at a magnet, or between the magnets.
+pub type Ending = settled(magnet: MagnetId) | caught
+
+// A bob has none until it has settled or is caught.
+pub fn Fate.ending(self) -> Ending? {
+  match self {
+    :settled(magnet) => Ending.settled(magnet)
+    :caught => Ending.caught
+    :roaming | :lingering(_, _) => none
+  }
+}
+
 // The fate one step later.
 pub fn Fate.after(self, step: Step) -> Fate {
   // An assignment is never taken back or changed.
