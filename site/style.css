@@ -1,7 +1,7 @@
 @import "stet/look";
 @palette { color: #6f86e8; gray: cool }
 
-:root { --font-size: 14px; --radius: 7px; color-scheme: dark; }
+:root { --font-size: 14px; --radius: 7px; --chart-room: 154px; color-scheme: dark; }
 html, body { height: 100%; margin: 0; background: #090c1a; }
 
 main { display: grid; grid-template: 100dvh / 320px minmax(0, 1fr); max-width: none; margin: 0; padding: 0; }
@@ -16,14 +16,17 @@ aside h2 { margin: 0; color: var(--muted-foreground); font-size: 0.75rem; font-w
 section { display: grid; gap: 0.55rem; }
 .segmented { display: flex; width: 100%; }
 .segmented button { flex: 1 1 auto; padding-inline: 0.3rem; }
+.levels [aria-pressed=true] { color: #0d1122; background: var(--foreground); }
 .handles { display: flex; }
 .handles button { width: 1.2rem; min-width: 0; height: 1.5rem; min-height: 0; padding: 0; border: 0; background: radial-gradient(circle, currentColor 0.33rem, transparent 0.38rem); box-shadow: none; }
 #hint, #scale { min-height: 2lh; }
 .slider { display: flex; gap: 0.8rem; align-items: center; font-weight: 400; font-variant-numeric: tabular-nums; }
 .slider input { flex: 1; }
 
-.scene { position: relative; overflow: hidden; }
-#table { display: block; width: 100%; height: 100%; touch-action: none; cursor: crosshair; }
+.scene { position: relative; overflow: hidden; container-type: size; }
+/* The square is 90% of the canvas's shorter side. If that leaves the chart too little room, the canvas gives way. */
+.measuring { --kept-clear: clamp(0px, 2 * var(--chart-room) - (100cqw - 90cqh), var(--chart-room)); }
+#table { display: block; width: calc(100% - var(--kept-clear, 0px)); height: 100%; touch-action: none; cursor: crosshair; }
 #table:focus-visible { outline-offset: -2px; }
 #table.on-magnet { cursor: grab; }
 figure { position: absolute; right: 0.8rem; bottom: 0.8rem; width: 32vmin; margin: 0; overflow: hidden; border: 1px solid #ffffff40; border-radius: 10px; background: #0d1122; box-shadow: 0 4px 30px #000a; }
@@ -36,5 +39,6 @@ dialog { width: 38rem; }
 @media (max-width: 720px) and (orientation: portrait) {
   main { grid-template: min(125vw, 60dvh) minmax(0, 1fr) / minmax(0, 1fr); height: 100dvh; }
   .scene { order: -1; }
+  .measuring { --kept-clear: 0px; }
   aside { border: 0; }
 }

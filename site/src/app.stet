@@ -80,6 +80,7 @@ fn obey(command: Action) {
   match command {
     :release_here => @lesson.release_in_view()
     :trace_here => @lesson.trace_in_view()
+    :measure => @lesson.measure(not @lesson.is_measuring, @lesson.slip)
     :start_over => @lesson.start_over()
     :pause => @lesson.is_paused = not @lesson.is_paused
     :help => @shows_help = true
@@ -102,7 +103,7 @@ view Page() {
       </label>
       <button class="link end" on.click={obey(:help)}>"How it works"</button>
     </Panel>
-    <div class="scene">
+    <div class="scene" class.measuring={@lesson.is_measuring}>
       <Table/>
       <Inset/>
       if @has_gpu == false {

@@ -1,7 +1,7 @@
 import test_tabs { BrowserTab, becomes_true, css, open_tab, wait }
 import vectors { vec2 }
 import ./looking {
-  Shade, brightness_at, caught, click_at, drag, look_after, open_page, point_to, seen_at, tallies,
+  Shade, are_about, brightness_at, caught, click_at, drag, look_after, open_page, open_table, point_to, seen_at, tallies, verdicts, wide_triangle,
 }
 
 import ./dyes { dyes }
@@ -52,29 +52,6 @@ fn outlined_squares(tab: BrowserTab) -> List<(F64, F64)> {
 }
 
 fn adds_up(figures: [Int]) -> Bool { figures[..figures.size - 1].sum() == 102_400 }
-
-// Rounding may move a figure by 200, unless it's none of the bobs or all of them.
-fn are_about(figures: [Int], expected: [Int]) -> Bool {
-  figures.size == expected.size and every k in 0..expected.size {
-    (figures[k] - expected[k]).abs() <= (if expected[k] is 0 | 102_400 { 0 } else { 200 })
-  }
-}
-
-// Opens the page, and drags magnets to these places. Gold and Coral start in the Triangle, and each
-// one that's added starts at (0, 120).
-fn open_table(places: [(Int, Int)]) -> BrowserTab {
-  tab = open_page()
-  tab.click("Remove a magnet")
-  for magnet, (x, y) in places {
-    if magnet >= 2 { tab.click("Add a magnet") }
-    drag(tab, [(0.0, -100.0), (87.0, 50.0), (0.0, 120.0)][min(magnet, 2)], (F64(x), F64(y)))
-  }
-
-  tab
-}
-
-// These are so far apart that the middle is a hollow.
-const wide_triangle: List<(Int, Int)> = [(0, -200), (173, 100), (-173, 100)]
 
 fn says_all_are_caught(tab: BrowserTab) -> Bool {
   tab.is_visible("{tallies(tab)[0].with_commas()} of these are caught between the magnets.")
@@ -176,11 +153,14 @@ test "a finished map is bare wherever a bob stopped between the magnets" {
 }
 
 test "the panel says how many of the swinging bobs are caught between the magnets" {
-  set_time_limit(20m)
+  set_time_limit(80m)
   tab = open_table(wide_triangle)
   look_after(tab, 60s)
   expect are_about(tallies(tab), [21_334, 24_780, 28_143, 28_143, 102_400])
   expect says_all_are_caught(tab) and is_marked(tab, 0.0, 0.0)
+
+  tab.press("m")
+  expect are_about(verdicts(tab), [15_730, 86_670, 0])
 
   // A fresh square starts its own count, and all of this one lies in the hollow.
   click_at(tab, 0.0, 0.0)
@@ -191,9 +171,14 @@ test "the panel says how many of the swinging bobs are caught between the magnet
     expect [-200.0, 0.0, 200.0].all(y => seen_at(tab, x, y) == :dark)
   }
 
+  for length in ["3.0 mm", "1.5 mm", "750 µm", "375 µm", "188 µm"] {
+    tab.click("{length} 0.0%")
+    expect verdicts(tab) == [0, 102_400, 0]
+  }
+
   tab.click("×1")
   expect are_about(tallies(tab), [21_334, 24_780, 28_143, 28_143, 102_400])
-  expect says_all_are_caught(tab)
+  expect says_all_are_caught(tab) and are_about(verdicts(tab), [15_730, 86_670, 0])
 }
 
 test "the line and the mark are the chosen map's" {

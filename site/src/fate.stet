@@ -25,14 +25,16 @@ pub fn Fate.resting_place(self) -> MagnetId? {
   if self is :settled(magnet) { magnet } else { none }
 }
 
-// Where a bob ends: at a magnet, or between the magnets.
-pub type Ending = settled(magnet: MagnetId) | caught
+// Where a bob ends: a magnet's id, or `between_the_magnets`. It's a plain number since each count
+// compares millions of them.
+pub type Ending = u32 where it <= most_magnets
+const between_the_magnets: Ending = most_magnets
 
 // A bob has none until it has settled or is caught.
 pub fn Fate.ending(self) -> Ending? {
   match self {
-    :settled(magnet) => Ending.settled(magnet)
-    :caught => Ending.caught
+    :settled(magnet) => magnet
+    :caught => between_the_magnets
     :roaming | :lingering(_, _) => none
   }
 }

@@ -8,6 +8,7 @@ import ./pendulum { Field, Friction }
 import ./presets { Preset }
 import ./release { Release }
 import ./rig { Rig }
+import ./slip { Slip }
 import ./square { Point, Square, whole_table }
 import ./tool { Tool }
 
@@ -29,6 +30,8 @@ pub type Lesson {
   pub readonly tool: Tool = :square,
   pub readonly pair: Pair? = none,
   pub readonly seconds_traced: F64 = 0.0,
+  pub readonly is_measuring: Bool = false,
+  pub readonly slip: Slip = :one,
   pub is_paused: Bool = false,
   is_sliding_magnet: Bool = false,
 }
@@ -72,6 +75,8 @@ pub type Lesson {
       )
     }
   }
+  // The switch and the slip last through everything else.
+  claim every method except [measure] { @is_measuring == old @is_measuring and @slip == old @slip }
 
 pub fn Lesson.new() -> Lesson {
   Lesson { latest: Release(0, Preset.triangle.rig(), whole_table), chosen_id: 0, camera: Camera() }
@@ -223,6 +228,15 @@ pub fn Lesson.is_being_explored(self) -> Bool {
 pub fn Lesson.sit_back(edit self) {
   @pick_up(:square)
   (@aim, @is_paused, @chosen_id) = (:following, false, @latest.id)
+}
+
+// ## Measuring a slip
+
+pub fn Lesson.measure(edit self, is_on: Bool, slip: Slip) {
+  // It changes no bob, no count and nothing that the tour goes by.
+  claim identical(self, Lesson { ..old self, is_measuring: is_on, slip })
+
+  (@is_measuring, @slip) = (is_on, slip)
 }
 
 // ## Setting up the table

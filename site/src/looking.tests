@@ -54,15 +54,17 @@ fn shade_of(color: TestColor) -> Shade {
 }
 
 // The figures in the list of tallies: those swinging, those at each magnet, and those released.
-pub fn tallies(tab: BrowserTab) -> List<Int> {
-  tab.texts(css(".tallies b"))
-    .map(text => text.replace(",", "").to_int() else panic("not a number"))
-}
+pub fn tallies(tab: BrowserTab) -> List<Int> { tab.texts(css(".tallies b")).map(to_number) }
+
+// The chosen slip's counts: Matters, Safe and Not known.
+pub fn verdicts(tab: BrowserTab) -> List<Int> { tab.texts(css(".slips li b")).map(to_number) }
+
+fn to_number(text: Text) -> Int { text.replace(",", "").to_int() else panic("not a number") }
 
 // The figure in the line about the caught bobs, if that's shown.
 pub fn caught(tab: BrowserTab) -> Int? {
   (figure, _) = (try tab.texts(css(".tallies small")).first()).cut(' ')
-  figure.replace(",", "").to_int() else panic("not a number")
+  to_number(figure)
 }
 
 pub fn point_to(tab: BrowserTab, x_mm: F64, y_mm: F64) {
@@ -82,3 +84,26 @@ pub fn drag(tab: BrowserTab, from_mm: (F64, F64), to_mm: (F64, F64)) {
   point_to(tab, to_mm.0, to_mm.1)
   tab.pointer_up()
 }
+
+// Rounding may move a figure by 200, unless it's none of the bobs or all of them.
+pub fn are_about(figures: [Int], expected: [Int]) -> Bool {
+  figures.size == expected.size and every k in 0..expected.size {
+    (figures[k] - expected[k]).abs() <= (if expected[k] is 0 | 102_400 { 0 } else { 200 })
+  }
+}
+
+// Opens the page, and drags magnets to these places. Gold and Coral start in the Triangle, and each
+// one that's added starts at (0, 120).
+pub fn open_table(places: [(Int, Int)]) -> BrowserTab {
+  tab = open_page()
+  tab.click("Remove a magnet")
+  for magnet, (x, y) in places {
+    if magnet >= 2 { tab.click("Add a magnet") }
+    drag(tab, [(0.0, -100.0), (87.0, 50.0), (0.0, 120.0)][min(magnet, 2)], (F64(x), F64(y)))
+  }
+
+  tab
+}
+
+// These are so far apart that the middle is a hollow.
+pub const wide_triangle: List<(Int, Int)> = [(0, -200), (173, 100), (-173, 100)]

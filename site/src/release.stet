@@ -23,12 +23,14 @@ const top_steps_per_second = 130.0
 const longest_flight = flight_seconds * top_steps_per_second + 2.0
 
 // `clock` counts steps of the pendulums, and runs on between them. It has no `end` until every bob
-// has settled. `tangle` is the most tangled place in its map, once that's ripe.
+// has settled. `tangle` is the most tangled place in its map, once that's ripe. `fates` are those
+// of the last count, in rows.
 pub type Release {
   pub readonly id: Int,
   pub readonly rig: Rig,
   pub readonly square: Square,
   pub readonly census: Census,
+  pub readonly fates: Frozen<List<Fate>>,
   pub readonly clock: F64 = 0.0,
   pub readonly tangle: Point? = none,
   end: F64? = none,
@@ -37,6 +39,8 @@ pub type Release {
   close_up_width: F64,
 }
   claim @census.released == 102_400
+  // The tallies and the verdicts on a slip come from one count.
+  claim @census.is_count_of(@fates)
   claim @census.tallies.size == @rig.layout.spots.size
   // The clock never runs out on a bob that may yet settle.
   claim if @end is not none { @census.swinging == 0 }
@@ -50,13 +54,14 @@ pub spec fn Release.is_same_as(self, other: Release) -> Bool {
 
 pub fn Release.new(id: Int, take rig: Rig, square: Square) -> Release {
   claim result.id == id and identical(result.rig, rig) and result.census.swinging == 102_400
-  claim result.census.caught == 0
+  claim result.census.caught == 0 and result.fates.all(fate => fate == :roaming)
 
   Release {
     id,
     rig,
     square,
     census: Census.all_swinging(bob_count, rig.layout.spots.size),
+    fates: Frozen.of(List.filled(bob_count, Fate.roaming)),
     scouts: Scouts(square),
     close_up_width: square.width,
   }
@@ -65,8 +70,9 @@ pub fn Release.new(id: Int, take rig: Rig, square: Square) -> Release {
 // Counts the bobs. Once they've all settled, the clock only has to run until the last drop lands.
 pub fn Release.record(edit self, fates: [Fate]) {
   require fates.size == bob_count
-  claim @census.is_count_of(fates)
+  claim @census.is_count_of(fates) and @fates.value == fates
 
+  @fates = Frozen.of(fates.list())
   @census = Census.of(fates, @rig.layout.spots.size)
   @end = if @census.swinging == 0 { @end else (@clock + longest_flight) } else { none }
   if @tangle is none and (@census.swinging == 0 or @is_ripe()) {
@@ -85,7 +91,7 @@ pub fn Release.is_over(self) -> Bool { @end is some(last) and @clock >= last }
 pub fn Release.is_ripe(self) -> Bool { @is_over() or @steps_due() >= ripe_step }
 
 pub fn Release.advance(edit self, seconds: F64) {
-  claim @census == old @census
+  claim @census == old @census and identical(@fates, old @fates)
 
   if @held_for < hold_seconds {
     @held_for += seconds

@@ -10,37 +10,34 @@ pub table Slip | stitches: Int {
   sixteen      | 16
 }
 
-// They're in the order in which a trace tries them.
-pub table Side | across: Int | down: Int {
-  right        | 1           | 0
-  left         | -1          | 0
-  above        | 0           | -1
-  below        | 0           | 1
-}
+// In a square whose neighbors start this far apart.
+pub fn Slip.length(self, spacing: F64) -> F64 { F64(@stitches) * spacing }
 
+// A column or a row of a square.
 pub type Line = Int where 0 <= it < stitches_across
-
-// The column and row of the start that's one slip to this side, unless that's outside the square.
-pub fn Slip.partner(self, column: Line, row: Line, side: Side) -> (Line, Line)? {
-  (try Line.of(column + side.across * @stitches), try Line.of(row + side.down * @stitches))
-}
 
 pub type Verdict = matters | safe | not_known
 
-// This runs on both the CPU and the GPU, which keep their fates in different ways.
+// This runs on both the CPU and the GPU, which keep their fates in different ways. The four sides
+// are written out, since a loop over them makes a count three times as slow.
 pub fn Slip.verdict(self, column: Line, row: Line, fate_at: fn(Line, Line) -> Fate) -> Verdict {
   own = fate_at(column, row).ending() else return :not_known
-  var found = Verdict.safe
-  for side in Side.all {
-    (across, down) = @partner(column, row, side) else continue
-    match fate_at(across, down).ending() {
-      some(other) => if other != own { return :matters }
-      none => found = :not_known
-    }
+  gap = @stitches
+
+  // Where there's no partner, there's nothing to disagree with.
+  right = if column + gap < stitches_across { fate_at(column + gap, row).ending() } else { own }
+  left = if column - gap >= 0 { fate_at(column - gap, row).ending() } else { own }
+  above = if row - gap >= 0 { fate_at(column, row - gap).ending() } else { own }
+  below = if row + gap < stitches_across { fate_at(column, row + gap).ending() } else { own }
+  if right == own and left == own and above == own and below == own { return :safe }
+  if differs(right, own) or differs(left, own) or differs(above, own) or differs(below, own) {
+    return :matters
   }
 
-  found
+  :not_known
 }
+
+fn differs(other: Ending?, own: Ending) -> Bool { other is some(ending) and ending != own }
 
 // The verdict on the start with this index in `fates`, which are a square's, in rows.
 fn Slip.verdict_in(self, fates: [Fate], start: Int) -> Verdict {

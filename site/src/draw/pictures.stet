@@ -77,7 +77,10 @@ fn draw_scene(
     cloth.draw(edit pass, woven, latest.square)
     map.draw_drops(edit pass, lens, stage.bobs(latest), latest, field)
     if lesson.pair is some(pair) { traces.draw(edit pass, lens, pair, lesson.seconds_traced) }
-    if lesson.chosen().gathering_place() is some(place) { marks.draw_arrows(edit pass, lens, place) }
+    if lesson.chosen().gathering_place() is some(place) {
+      marks.draw_arrows(edit pass, lens, place)
+    }
+
     tabletop.draw_magnets(edit pass, lens, field)
     mark(edit pass, lens)
   })

@@ -1,12 +1,33 @@
-// The squares that have been released, one inside the next, and how fine the chosen one is.
+// The squares that have been released, one inside the next, how fine the chosen one is, and how
+// much a slip matters there.
 import ../lengths
 import ../lesson { Lesson }
+import ./slips { Slips }
 
 pub view Squares(edit lesson: Lesson) {
   live chosen = @lesson.chosen().square
 
   <section>
-    <h2>"This square"</h2>
+    <div class="row">
+      <h2>"This square"</h2>
+      <label class="end">
+        <input
+          type="checkbox"
+          role="switch"
+          checked={@lesson.is_measuring}
+          on.change={@lesson.measure(checked, @lesson.slip)}
+        />
+        "Measure a slip"
+      </label>
+    </div>
+    if @lesson.is_measuring {
+      <Slips
+        fates={@lesson.chosen().fates}
+        spacing={@chosen.spacing()}
+        chosen={@lesson.slip}
+        on.choose={@lesson.measure(true, value)}
+      />
+    }
     <p id="scale">
       "It’s {lengths.describe(@chosen.width)} wide. Neighbors start "
       <strong>{lengths.describe(@chosen.spacing())}</strong>

@@ -1,0 +1,150 @@
+import test_tabs { BrowserTab, becomes_true, css, open_tab, wait }
+import ../looking { are_about, caught, click_at, open_page, open_table, tallies, verdicts }
+
+with test_tabs
+
+const lengths_on_the_first_map: List<Text> = ["1.5 mm", "3.0 mm", "6.0 mm", "1.2 cm", "2.4 cm"]
+
+// Rounding may move a share by 0.2.
+fn chart_reads(tab: BrowserTab, lengths: [Text], shares: [F64]) -> Bool {
+  rows = tab.texts(css(".slips label"))
+  rows.size == 5 and every k in 0..5 {
+    any tenths in -2..=2 {
+      rows[k] == "{lengths[k]} {(shares[k] + F64(tenths) / 10.0).to_fixed(1)}%"
+    }
+  }
+}
+
+fn shows_the_first_map(tab: BrowserTab) -> Bool {
+  chart_reads(tab, lengths_on_the_first_map, [49.2, 63.3, 74.3, 82.4, 88.4])
+    and are_about(verdicts(tab), [50_404, 51_996, 0])
+}
+
+fn choose_slip(tab: BrowserTab, length: Str) { tab.click(css(".slips label", showing: length)) }
+
+fn chosen_slip(tab: BrowserTab) -> List<Text> { tab.texts(css(".slips label:has(:checked)")) }
+
+fn open_without_tour() -> BrowserTab {
+  tab = open_page()
+  tab.resize(1280, 720)
+  tab.click("Tour by itself")
+  tab
+}
+
+fn finish(tab: BrowserTab) { expect becomes_true(60s, () => tallies(tab)[0] == 0) }
+
+test "the switch starts off, and it and the slip last through fresh squares and other tables" {
+  tab = open_tab("/")
+  expect not tab.is_checked("Measure a slip") and verdicts(tab).is_empty()
+  tab.click("Measure a slip")
+  expect chosen_slip(tab) == ["1.5 mm 0.0%"]
+  expect tab.texts(css(".slips li")) == ["Matters 0", "Safe 0", "Not known 102,400"]
+  choose_slip(tab, "6.0 mm")
+  for button in ["Release here", "Star", "Add a magnet", "Start over"] { tab.click(button) }
+  tab.press("m")
+  expect not tab.is_checked("Measure a slip") and verdicts(tab).is_empty()
+  tab.press("m")
+  expect tab.is_checked("Measure a slip") and chosen_slip(tab) == ["6.0 mm 0.0%"]
+}
+
+test "a slip can be chosen without a mouse, and measuring doesn't stop the tour" {
+  set_time_limit(10m)
+  tab = open_page()
+  tab.press_in("Measure a slip", "space")
+  for key in ["tab", "down", "down", "down", "up"] { tab.press(key) }
+  wait(500ms)
+  expect chosen_slip(tab) == ["6.0 mm 0.0%"] and tab.is_checked("Tour by itself")
+  tab.press("m")
+  expect verdicts(tab).is_empty()
+}
+
+test "a finished map is measured with no fresh release" {
+  set_time_limit(20m)
+  tab = open_without_tour()
+  finish(tab)
+  before = tallies(tab)
+  tab.press("m")
+  expect shows_the_first_map(tab)
+  choose_slip(tab, "1.2 cm")
+  expect are_about(verdicts(tab), [84_386, 18_014, 0]) and tallies(tab) == before
+
+  // Each bar is its share of the full width.
+  full = tab.bounding_boxes(css(".slips .bar"))[0].width
+  for k, bar in tab.bounding_boxes(css(".slips .bar i")) {
+    expect (bar.width / full - [0.492, 0.633, 0.743, 0.824, 0.884][k]).abs() < 0.01
+  }
+}
+
+test "the counts start afresh with each release, add up and never fall, even if the GPU is lost" {
+  set_time_limit(20m)
+  tab = open_without_tour()
+  expect becomes_true(20s, () => tallies(tab)[0] < 90_000)
+  tab.click("Pause")
+  tab.press("m")
+  expect verdicts(tab)[1] > 0
+
+  tab.click("Start over")
+  var before = verdicts(tab)
+  expect before == [0, 0, 102_400]
+  for frame in 0..120 {
+    if frame == 64 { tab.lose_gpu(missing_for: 1s) }
+    wait(250ms)
+    now = verdicts(tab)
+    expect now.sum() == 102_400 and now[0] >= before[0] and now[1] >= before[1]
+
+    // These come from the tallies' count, in which no swinging bob has a verdict.
+    expect now[2] >= tallies(tab)[0] and (now[2] == 0) == (tallies(tab)[0] == 0)
+    if frame == 63 { expect now.all(count => count > 0) }
+    before = now
+  }
+
+  expect shows_the_first_map(tab)
+  tab.type("Friction", "30")
+  expect verdicts(tab) == [0, 0, 102_400]
+  finish(tab)
+  expect are_about(verdicts(tab), [9_498, 92_902, 0])
+}
+
+test "a finer square is measured in its own stitches" {
+  set_time_limit(20m)
+  tab = open_without_tour()
+  tab.press("m")
+  choose_slip(tab, "1.2 cm")
+  click_at(tab, 162.96, -118.52)
+  finish(tab)
+  expect chart_reads(
+    tab,
+    ["188 µm", "375 µm", "750 µm", "1.5 mm", "3.0 mm"],
+    [12.6, 20.5, 34.0, 54.7, 74.0],
+  )
+  expect are_about(verdicts(tab), [55_979, 46_421, 0])
+}
+
+test "a map that was left unfinished has its own figures as soon as it's chosen" {
+  set_time_limit(20m)
+  tab = open_without_tour()
+  wait(5s)
+  expect tallies(tab)[0] > 51_200
+  click_at(tab, 162.96, -118.52)
+  wait(60s)
+  tab.click("×1")
+  expect tab.attribute("×1", "aria-pressed") == some("true")
+  expect tab.has_text(css("#scale"), "48 cm wide")
+  expect are_about(tallies(tab), [0, 33_800, 34_300, 34_300, 102_400])
+  tab.press("m")
+  expect shows_the_first_map(tab)
+  tab.click("×8")
+  expect are_about(tallies(tab), [0, 24_388, 46_450, 31_562, 102_400])
+  expect are_about(verdicts(tab), [12_858, 89_542, 0])
+}
+
+test "bobs in a hollow that's too shallow to tell leave their starts not known" {
+  set_time_limit(40m)
+  tab = open_table([(-197, 0), (197, 0)])
+  wait(60s)
+  tab.press("m")
+  expect are_about(tallies(tab)[..1], [34_148]) and caught(tab) is none
+  expect are_about(verdicts(tab), [1_412, 65_344, 35_644])
+  choose_slip(tab, "2.4 cm")
+  expect are_about(verdicts(tab), [29_836, 30_960, 41_604])
+}
