@@ -1,7 +1,8 @@
 import test_tabs { BrowserTab, becomes_true, css, open_tab, wait }
 import vectors { vec2 }
 import ./looking {
-  Shade, are_about, brightness_at, caught, click_at, drag, look_after, open_page, open_table, point_to, seen_at, tallies, verdicts, wide_triangle,
+  Shade, are_about, brightness_at, caught, click_at, drag, look_after, open_page, open_table,
+  point_to, seen_at, tallies, verdicts, wide_triangle,
 }
 
 import ./dyes { dyes }
@@ -17,7 +18,10 @@ with test_tabs
 // Checks the picture against bobs that are swung on the CPU, and returns where the ones that it
 // checked ended. It passes over the magnets, the caught bobs' arrows, and places near a border,
 // where one pixel blends several stitches.
-fn check_map(tab: BrowserTab, field: Field) -> List<MagnetId?> {
+fn check_map(tab: BrowserTab, field: Field, is_measured: Bool = false) -> List<MagnetId?> {
+  // A slip of one stitch matters beside a border, so the gray begins one stitch further from it.
+  block = if is_measured { 5 } else { 3 }
+  paints = if is_measured { [Shade.gray; 3] } else { [Shade.coral, Shade.gold, Shade.teal] }
   var checked = List<MagnetId?>()
   var covered = field.magnets[..field.count].list()
   if field.hollow is some(hollow) { covered.push(hollow.floor) }
@@ -25,14 +29,14 @@ fn check_map(tab: BrowserTab, field: Field) -> List<MagnetId?> {
     (x, y) = (F64(k % 12) * 40.0 - 215.0, F64(k / 12) * 40.0 - 230.0)
     if covered.any(at => (at.to_f64() * 100.0 - vec2(x, y)).length() < 27.0) { continue }
 
-    endings = List.filled_by(9, n => {
-      start = vec2(x + F64(n % 3 - 1) * 1.5, y + F64(n / 3 - 1) * 1.5) / 100.0
+    endings = List.filled_by(block * block, n => {
+      start =
+        vec2(x + F64(n % block - block / 2) * 1.5, y + F64(n / block - block / 2) * 1.5) / 100.0
       Pair(whole_table, start, field).first.ending.magnet()
     })
 
     if endings.all(ending => ending == endings[0]) {
-      expected =
-        endings[0].map(magnet => [Shade.coral, Shade.gold, Shade.teal][magnet]) else Shade.dark
+      expected = endings[0].map(magnet => paints[magnet]) else Shade.dark
       expect (x, y, seen_at(tab, x, y)) == (x, y, expected)
       checked.push(endings[0])
     }
@@ -150,6 +154,13 @@ test "a finished map is bare wherever a bob stopped between the magnets" {
   // Those bobs are heaped in the middle, and still count as swinging.
   expect seen_at(tab, 0.0, 0.0) == :pale
   expect 21_000 < tallies(tab)[0] < 21_700 and tallies(tab)[..4].sum() == 102_400
+
+  // Measuring turns just the painted starts gray.
+  tab.press("m")
+  look_after(tab, 250ms)
+  measured = check_map(tab, Field(wide, 15), is_measured: true)
+  expect measured.count(ending => ending is none) >= 10
+  expect measured.count(ending => ending is not none) >= 30
 }
 
 test "the panel says how many of the swinging bobs are caught between the magnets" {

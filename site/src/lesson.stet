@@ -239,6 +239,11 @@ pub fn Lesson.measure(edit self, is_on: Bool, slip: Slip) {
   (@is_measuring, @slip) = (is_on, slip)
 }
 
+// The slip that's being measured on this release, if any is.
+pub fn Lesson.slip_on(self, release: Release) -> Slip? {
+  if @is_measuring and release.id == @chosen_id { @slip } else { none }
+}
+
 // ## Setting up the table
 // A map is only true of the table that it was made on, so each of these starts over if it
 // changes anything.

@@ -38,13 +38,14 @@ pub fn brightness_at(tab: BrowserTab, x_mm: F64, y_mm: F64) -> Int {
   (color.r + color.g + color.b) / 3
 }
 
-pub type Shade = dark | pale | coral | gold | teal | violet | blue | other(TestColor)
+pub type Shade = dark | gray | pale | coral | gold | teal | violet | blue | other(TestColor)
 
 fn shade_of(color: TestColor) -> Shade {
   TestColor { r, g, b, .. } = color
   (least, most) = (min(r, min(g, b)), max(r, max(g, b)))
   if most < 75 { return :dark }
   if least > 90 and least * 10 > most * 7 { return :pale }
+  if most - least < 5 { return :gray }
   if r * 2 > g * 3 and r * 2 > b * 3 { return :coral }
   if r > g and g * 3 > b * 4 { return :gold }
   if g * 2 > r * 3 and b * 2 > r * 3 and g * 10 > b * 7 { return :teal }

@@ -1,5 +1,5 @@
 // The map of resting places. When a bob settles, a drop of its magnet's dye flies back to where it
-// started, and paints that stitch.
+// started, and paints that stitch. While a slip is measured, the paint is gray unless that matters.
 import gpu
 import graphics { Fragment, Frame, Grid, RenderPass, Sampler, Texture }
 import shading { Quad, Rgb, Rgba, Vec2, floor, rgb, saturate, smoothstep, transparent, vec2 }
@@ -8,9 +8,18 @@ import ../fate { MagnetId }
 import ../lens { Lens }
 import ../pendulum { Bob, Field, step_time }
 import ../release { Release, flight_seconds, steps_per_second }
+import ../slip { Line, Slip }
 import ../square { Square, stitches_across, whole_table }
 import ./specks
 import ./tabletop { felt }
+
+// This is far lighter than the table, but dark enough for the dyes to stand out from it.
+const plain_gray = rgb(0.095, 0.095, 0.095)
+
+fn keeps_its_dye(bobs: Grid<Bob>, column: Int, row: Int, measured: Slip?) -> Bool {
+  slip = measured else return true
+  slip.verdict(Line(column), Line(row), (across, down) => bobs.at(across, down).fate) == :matters
+}
 
 // How far a settled bob's drop has flown. It lands at 1.0.
 fn flight(bob: Bob, clock: F32) -> F32 {
@@ -18,22 +27,29 @@ fn flight(bob: Bob, clock: F32) -> F32 {
 }
 
 // The longer a bob took to settle, the deeper its shade.
-fn shade(magnet: MagnetId, bob: Bob, field: Field) -> Rgb {
+fn shade(magnet: MagnetId, bob: Bob, field: Field, is_dyed: Bool) -> Rgb {
+  if not is_dyed { return plain_gray }
   dye = dyes.color_of(magnet)
   lateness = smoothstep(2.5, 7, F32(bob.steps) * step_time * field.friction)
   dye.mix(dye * dye * 0.2, min(lateness, 0.7))
 }
 
-fn stitch_color(bob: Bob, clock: F32, field: Field) -> Rgba {
+fn stitch_color(bob: Bob, clock: F32, field: Field, is_dyed: Bool = true) -> Rgba {
   claim if bob.fate is not :settled(_) { identical(result, transparent) }
   claim if bob.fate is :settled(_) and flight(bob, clock) >= 1 { result.a == 1 }
 
   :settled(magnet) = bob.fate else return transparent
-  if flight(bob, clock) < 1 { transparent } else { shade(magnet, bob, field).opaque() }
+  if flight(bob, clock) < 1 { transparent } else { shade(magnet, bob, field, is_dyed).opaque() }
 }
 
 // A texture with one pixel for each stitch, which is clear until it's painted.
-pub fn paint(edit frame: Frame, bobs: Grid<Bob>, release: Release, field: Field) -> Texture {
+pub fn paint(
+  edit frame: Frame,
+  bobs: Grid<Bob>,
+  release: Release,
+  field: Field,
+  measured: Slip?,
+) -> Texture {
   clock = F32(release.clock)
   frame.render_to_texture(
     stitches_across,
@@ -41,7 +57,13 @@ pub fn paint(edit frame: Frame, bobs: Grid<Bob>, release: Release, field: Field)
     transparent,
     sampler: Sampler { repeats: false, most_mipmaps: 5 },
     (edit pass) => pass.fill_with_alpha(:replace, pixel => {
-      stitch_color(bobs.at(pixel.column(), pixel.row()), clock, field)
+      (column, row) = (pixel.column(), pixel.row())
+      stitch_color(
+        bobs.at(column, row),
+        clock,
+        field,
+        is_dyed: keeps_its_dye(bobs, column, row, measured),
+      )
     }),
   )
 }
@@ -88,6 +110,7 @@ pub fn draw_drops(
   bobs: Grid<Bob>,
   release: Release,
   field: Field,
+  measured: Slip?,
 ) {
   if release.is_over() { return }
   clock = F32(release.clock)
@@ -108,10 +131,8 @@ pub fn draw_drops(
       home = lens.to_picture(first_stitch + vec2(F32(column), F32(row)) * spacing)
       corner = specks.corner_of(vertex)
       at = home + way_back(lens.to_picture(bob.at) - home, left, lens.span) + corner * radius
-      (
-        lens.to_clip(at),
-        (corner, shade(magnet, bob, field).mix(dyes.color_of(magnet) * 1.3, saturate(left * 3))),
-      )
+      landed = shade(magnet, bob, field, keeps_its_dye(bobs, column, row, measured))
+      (lens.to_clip(at), (corner, landed.mix(dyes.color_of(magnet) * 1.3, saturate(left * 3))))
     },
     (_, (corner, color), _) => color.with_alpha(smoothstep(1, 0.4, corner.length())),
   )

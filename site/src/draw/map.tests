@@ -7,8 +7,9 @@ fn triangle() -> Field { Field(Preset.triangle.layout(), usual_friction) }
 test "long after a bob's last step, its stitch is painted just if it settled" (
   fate: Fate,
   steps: u16,
+  is_dyed: Bool,
 ) {
-  color = stitch_color(Bob { at: Vec2.zero(), fate, steps }, 99_999, triangle())
+  color = stitch_color(Bob { at: Vec2.zero(), fate, steps }, 99_999, triangle(), is_dyed: is_dyed)
   expect color.a == (if fate is :settled(_) { 1 } else { 0 })
 }
 
@@ -30,4 +31,15 @@ test "the last bob to settle is painted before the clock stops" {
   whole.record(List.filled(102_400, bob.fate))
   while not whole.is_over() { whole.advance(0.25) }
   expect stitch_color(bob, F32(whole.clock), triangle()).a == 1
+}
+
+test "while a slip is measured, a start keeps its dye only if that slip is known to matter" {
+  var bobs = Grid.filled(320, 320, Bob { at: Vec2.zero(), fate: :settled(0) })
+  bobs.update((column, row, edit bob) => {
+    if column == 100 and row == 50 { bob.fate = :caught }
+    if column == 200 and row == 50 { bob.fate = :roaming }
+  })
+
+  dyed = List.filled_by(320, k => k).filter(column => keeps_its_dye(bobs, column, 50, Slip.four))
+  expect dyed == [96, 100, 104] and keeps_its_dye(bobs, 7, 50, none)
 }

@@ -63,19 +63,27 @@ fn draw_scene(
   mark: fn(edit RenderPass, Lens),
 ) {
   var frame = start_frame(canvas)
-  (lens, field, latest) = (lens_for(frame, in_view), lesson.field(), lesson.latest)
-  releases = lesson.releases()
-  maps = releases.map(release => map.paint(edit frame, stage.bobs(release), release, field))
-  woven = cloth.weave(edit frame, lens, stage.bobs(latest), latest)
+  (lens, field) = (lens_for(frame, in_view), lesson.field())
+
+  // Finer squares would hide part of a map that's being measured, so they're only outlined.
+  front = if lesson.is_measuring { lesson.chosen() } else { lesson.latest }
+  shown = lesson.releases().filter(release => release.id <= front.id)
+  outlined = lesson.releases().filter(release => release.id > front.id)
+  maps = shown.map(release => {
+    map.paint(edit frame, stage.bobs(release), release, field, lesson.slip_on(release))
+  })
+
+  woven = cloth.weave(edit frame, lens, stage.bobs(front), front)
   frame.render_to_screen(tabletop.felt, (edit pass) => {
     tabletop.draw(edit pass, lens, field)
-    for k, release in releases {
-      light = if release.id == latest.id { 1 } else { backdrop_light }
+    for k, release in shown {
+      light = if release.id == front.id { 1 } else { backdrop_light }
       map.draw(edit pass, lens, release.square, maps[k], light)
     }
 
-    cloth.draw(edit pass, woven, latest.square)
-    map.draw_drops(edit pass, lens, stage.bobs(latest), latest, field)
+    cloth.draw(edit pass, woven, front.square)
+    map.draw_drops(edit pass, lens, stage.bobs(front), front, field, lesson.slip_on(front))
+    for release in outlined { marks.draw_frame(edit pass, lens, release.square) }
     if lesson.pair is some(pair) { traces.draw(edit pass, lens, pair, lesson.seconds_traced) }
     if lesson.chosen().gathering_place() is some(place) {
       marks.draw_arrows(edit pass, lens, place)

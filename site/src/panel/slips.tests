@@ -1,5 +1,7 @@
 import test_tabs { BrowserTab, becomes_true, css, open_tab, wait }
-import ../looking { are_about, caught, click_at, open_page, open_table, tallies, verdicts }
+import ../looking {
+  are_about, caught, click_at, look_after, open_page, open_table, seen_at, tallies, verdicts,
+}
 
 with test_tabs
 
@@ -62,10 +64,15 @@ test "a finished map is measured with no fresh release" {
   set_time_limit(20m)
   tab = open_without_tour()
   finish(tab)
+  wait(2s)  // The last drops land.
   before = tallies(tab)
   tab.press("m")
   expect shows_the_first_map(tab)
+  look_after(tab, 250ms)
+  expect seen_at(tab, 6.0, 30.0) == :gray and seen_at(tab, 40.0, -60.0) == :gray
   choose_slip(tab, "1.2 cm")
+  look_after(tab, 250ms)
+  expect seen_at(tab, 6.0, 30.0) == :gold and seen_at(tab, 40.0, -60.0) == :gray
   expect are_about(verdicts(tab), [84_386, 18_014, 0]) and tallies(tab) == before
 
   // Each bar is its share of the full width.
@@ -73,6 +80,21 @@ test "a finished map is measured with no fresh release" {
   for k, bar in tab.bounding_boxes(css(".slips .bar i")) {
     expect (bar.width / full - [0.492, 0.633, 0.743, 0.824, 0.884][k]).abs() < 0.01
   }
+
+  tab.press("m")
+  look_after(tab, 250ms)
+  expect seen_at(tab, 40.0, -60.0) == :coral
+
+  // A fresh square is bare, and hides the map under it, unless that's being measured.
+  click_at(tab, -40.0, 50.0)
+  tab.click("Pause")
+  tab.click("×1")
+  look_after(tab, 250ms)
+  expect seen_at(tab, -50.0, 40.0) != :teal and seen_at(tab, -50.0, 40.0) != :gray
+  expect seen_at(tab, -70.0, 30.0) != :pale
+  tab.press("m")
+  look_after(tab, 250ms)
+  expect seen_at(tab, -50.0, 40.0) == :gray and seen_at(tab, -70.0, 30.0) == :pale
 }
 
 test "the counts start afresh with each release, add up and never fall, even if the GPU is lost" {
