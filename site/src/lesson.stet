@@ -199,6 +199,7 @@ pub fn Lesson.choose(edit self, release_id: Int) {
   releases = @releases()
   wanted = releases.first_where(kept => kept.id == release_id) else return
   (@chosen_id, @aim) = (release_id, :visiting(wanted.square))
+  @trace_again()
 }
 
 pub fn Lesson.drag_view(edit self, shift: Point, around: Point, scale: F64) {
@@ -206,12 +207,24 @@ pub fn Lesson.drag_view(edit self, shift: Point, around: Point, scale: F64) {
   @aim = :free
 }
 
-// Traces two neighbors from the finest map that covers this point, if any does.
 pub fn Lesson.trace_pair(edit self, point: Point) {
-  releases = @releases()
-  finest = releases.last_where(one => one.square.contains(point)) else return
-  (@pair, @seconds_traced) = (Pair(finest.square, point, @field()), 0.0)
+  if @pair_at(point) is some(traced) { (@pair, @seconds_traced) = (traced, 0.0) }
 }
+
+// Two bobs one slip apart, inside a square that's being measured. Otherwise it's two neighbors from
+// the finest map that covers this point, if any does.
+fn Lesson.pair_at(self, point: Point) -> Pair? {
+  if @is_measuring and @chosen().square.contains(point) {
+    return Pair.across(@slip, @chosen().square, point, @field())
+  }
+
+  releases = @releases()
+  finest = try releases.last_where(one => one.square.contains(point))
+  Pair(finest.square, point, @field())
+}
+
+// The trace that's shown follows the switch, the slip and the chosen map.
+fn Lesson.trace_again(edit self) { @pair = @pair_at((@pair else return).point) }
 
 pub fn Lesson.trace_in_view(edit self) {
   @pick_up(:pair)
@@ -234,9 +247,10 @@ pub fn Lesson.sit_back(edit self) {
 
 pub fn Lesson.measure(edit self, is_on: Bool, slip: Slip) {
   // It changes no bob, no count and nothing that the tour goes by.
-  claim identical(self, Lesson { ..old self, is_measuring: is_on, slip })
+  claim identical(self, Lesson { ..old self, is_measuring: is_on, slip, pair: @pair })
 
   (@is_measuring, @slip) = (is_on, slip)
+  @trace_again()
 }
 
 // The slip that's being measured on this release, if any is.

@@ -122,3 +122,21 @@ test "a count goes to its own map, whichever is chosen when it arrives" {
     expect lesson.chosen().census.tallies == [0, if id == counted { 102_400 } else { 0 }, 0]
   }
 }
+
+fn gap_in_mm(lesson: Lesson) -> Text? {
+  lesson.pair.map(traced => (traced.gap * 100.0).to_fixed(2))
+}
+
+test "a trace uses the slip inside the chosen square, and neighbors anywhere else" {
+  var lesson = Lesson()
+  lesson.release(patch(1, 0.6))
+  lesson.measure(true, :four)
+  lesson.trace_pair(patch(-1, 0.6).center)
+  expect gap_in_mm(lesson) == some("1.50")
+  lesson.trace_pair(patch(1, 0.6).center)
+  expect gap_in_mm(lesson) == some("0.75")
+  lesson.choose(0)
+  expect gap_in_mm(lesson) == some("6.00")
+  lesson.measure(false, :four)
+  expect gap_in_mm(lesson) == some("0.19")
+}

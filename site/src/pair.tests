@@ -92,3 +92,44 @@ test "in any square, the traced bobs start exactly where the map's own bobs do" 
   expect traced.first.at(0) == bobs.at(column, row).at
   expect traced.second.at(0) == bobs.at(column + 1, row).at
 }
+
+// How many stitches across and down the second bob starts from the first.
+fn offset_of(pair: Pair) -> (Int, Int) {
+  stitches = (pair.second.at(0) - pair.first.at(0)).to_f64() / whole_table.spacing()
+  (stitches.x.round().to_int_clamped(), stitches.y.round().to_int_clamped())
+}
+
+test "the second bob is the first partner that ends differently, or else the first partner" (
+  slip: Slip,
+  seed: u32,
+) {
+  set_time_limit(2m)
+  field = Preset.triangle.rig().field
+
+  // More than a third of these are on an edge.
+  (column, row) =
+    whole_table.stitch_at(vec2(random(Int(seed)) - 0.5, random(Int(seed) + 1) - 0.5).to_f64() * 6.0)
+  start = whole_table.starting_point(column, row)
+  own = pair_at(start).first.ending
+  gap = slip.stitches
+  inside = [(gap, 0), (-gap, 0), (0, -gap), (0, gap)].filter(
+    ((x, y)) => column + x is 0..=319 and row + y is 0..=319
+  )
+  differing = inside.filter(
+    ((x, y)) => pair_at(whole_table.starting_point(column + x, row + y)).first.ending != own
+  )
+  traced = Pair.across(slip, whole_table, start, field)
+  expect traced.first.at(0) == start.to_f32() and offset_of(traced) == (differing + inside)[0]
+}
+
+// Each of these starts is the last one in its row that reaches Gold, on the way in to the hollow.
+test "a caught partner ends differently, but one that's given up on doesn't" {
+  (reach_mm, column, on_its_left, outcome) = each(
+    (200, 186, Ending.caught, "One ends at Gold, and the other between the magnets."),
+    (197, 175, Ending.unknown, "Both end at Gold."),
+  )
+  field = two_magnets(reach_mm, 15)
+  expect Trace(whole_table.starting_point(column - 1, 160), field).ending == on_its_left
+  expect Pair.across(:one, whole_table, whole_table.starting_point(column, 160), field).story()
+    == "Two bobs start 1.5 mm apart. {outcome}"
+}

@@ -16,6 +16,13 @@ pub fn Slip.length(self, spacing: F64) -> F64 { F64(@stitches) * spacing }
 // A column or a row of a square.
 pub type Line = Int where 0 <= it < stitches_across
 
+// The columns and rows of a start's partners: right, left, above and below, if they're in the square.
+pub fn Slip.partners(self, column: Int, row: Int) -> List<(Int, Int)> {
+  gap = @stitches
+  sides = [(column + gap, row), (column - gap, row), (column, row - gap), (column, row + gap)]
+  sides.filter(((across, down)) => 0 <= across < stitches_across and 0 <= down < stitches_across)
+}
+
 pub type Verdict = matters | safe | not_known
 
 // This runs on both the CPU and the GPU, which keep their fates in different ways. The four sides

@@ -1,6 +1,7 @@
 import test_tabs { BrowserTab, becomes_true, css, open_tab, wait }
 import ../looking {
-  are_about, caught, click_at, look_after, open_page, open_table, seen_at, tallies, verdicts,
+  are_about, caught, click_at, look_after, open_page, open_table, point_to, seen_at, tallies,
+  verdicts,
 }
 
 with test_tabs
@@ -169,4 +170,19 @@ test "bobs in a hollow that's too shallow to tell leave their starts not known" 
   expect are_about(verdicts(tab), [1_412, 65_344, 35_644])
   choose_slip(tab, "2.4 cm")
   expect are_about(verdicts(tab), [29_836, 30_960, 41_604])
+}
+
+test "a trace uses the chosen slip, until the switch is off" {
+  tab = open_tab("/")
+  tab.resize(1280, 720)
+  tab.press("m")
+  choose_slip(tab, "1.2 cm")
+  tab.click("Trace two bobs")
+  point_to(tab, 40.0, -60.0)
+  expect tab.texts(css("#hint")) == ["Two bobs start 1.2 cm apart. Both end at Coral."]
+  point_to(tab, 6.0, 30.0)
+  expect tab.texts(css("#hint"))
+    == ["Two bobs start 1.2 cm apart. One ends at Gold, and the other at Teal."]
+  tab.press("m")
+  expect tab.texts(css("#hint")) == ["Two bobs start 1.5 mm apart. Both end at Gold."]
 }
