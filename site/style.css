@@ -1,7 +1,7 @@
 @import "stet/look";
 @palette { color: #6f86e8; gray: cool }
 
-:root { --font-size: 14px; --radius: 7px; --chart-room: 154px; color-scheme: dark; }
+:root { --font-size: 14px; --radius: 7px; --scene-width: calc(100vw - 320px); --inset-size: 32vmin; color-scheme: dark; }
 html, body { height: 100%; margin: 0; background: #090c1a; }
 
 main { display: grid; grid-template: 100dvh / 320px minmax(0, 1fr); max-width: none; margin: 0; padding: 0; }
@@ -23,22 +23,33 @@ section { display: grid; gap: 0.55rem; }
 .slider { display: flex; gap: 0.8rem; align-items: center; font-weight: 400; font-variant-numeric: tabular-nums; }
 .slider input { flex: 1; }
 
-.scene { position: relative; overflow: hidden; container-type: size; }
-/* The square is 90% of the canvas's shorter side. If that leaves the chart too little room, the canvas gives way. */
-.measuring { --kept-clear: clamp(0px, 2 * var(--chart-room) - (100cqw - 90cqh), var(--chart-room)); }
+.scene { position: relative; overflow: hidden; background: #090c1a; }
 #table { display: block; width: calc(100% - var(--kept-clear, 0px)); height: 100%; touch-action: none; cursor: crosshair; }
 #table:focus-visible { outline-offset: -2px; }
 #table.on-magnet { cursor: grab; }
-figure { position: absolute; right: 0.8rem; bottom: 0.8rem; width: 32vmin; margin: 0; overflow: hidden; border: 1px solid #ffffff40; border-radius: 10px; background: #0d1122; box-shadow: 0 4px 30px #000a; }
+figure { position: absolute; right: 0.8rem; bottom: 0.8rem; width: var(--inset-size); margin: 0; overflow: hidden; border: 1px solid #ffffff40; border-radius: 10px; background: #0d1122; box-shadow: 0 4px 30px #000a; }
 figure.absent { visibility: hidden; }
 figcaption { margin: 0; padding: 0.3rem; color: var(--foreground); font-size: 0.8rem; font-variant-numeric: tabular-nums; line-height: 1.25; text-align: center; }
-#inset { display: block; width: 100%; height: 32vmin; }
+#inset { display: block; width: 100%; height: var(--inset-size); }
 dialog { width: 38rem; }
 .no-gpu { position: absolute; inset: 45% 1rem auto; text-align: center; }
+
+/* Where there's room, the slips' chart leaves the panel for the scene's right edge, above the inset. */
+@media (min-width: 840px) and (min-height: 520px) and (orientation: landscape) {
+  /* The square is 90% of the canvas's shorter side. If that leaves the chart too little, the canvas gives way. */
+  .measuring { --kept-clear: clamp(0px, 2 * 154px - (var(--scene-width) - 90dvh), 154px); }
+  .beside { --inset-size: min(0.48 * var(--scene-width), 100dvh - 14rem); --kept-clear: calc(var(--inset-size) + 1.6rem); }
+  .slips { position: fixed; z-index: 1; top: 8px; right: 8px; width: 138px; }
+  .beside .slips { right: 0.8rem; width: var(--inset-size); }
+}
+
+@media (min-width: 721px) and (orientation: portrait) {
+  .beside { --inset-size: min(var(--scene-width) - 1.6rem, 45dvh); }
+  .beside #table { height: calc(100% - var(--inset-size) - 3.2rem); }
+}
 
 @media (max-width: 720px) and (orientation: portrait) {
   main { grid-template: min(125vw, 60dvh) minmax(0, 1fr) / minmax(0, 1fr); height: 100dvh; }
   .scene { order: -1; }
-  .measuring { --kept-clear: 0px; }
   aside { border: 0; }
 }

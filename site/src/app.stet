@@ -23,6 +23,9 @@ var has_gpu: Bool? = none
 
 live offered = @tour.next_square(@lesson) else @hand.offered_square(@lesson)
 
+// A zoomed view can't show a traced path, so the inset grows to stand beside it.
+live is_inset_beside = @lesson.tool == :pair and pictures.inset_for(@lesson) == some(:overview)
+
 task start_tour {
   @tour.switch(not Window.matches_media("(prefers-reduced-motion: reduce)"), edit @lesson)
 }
@@ -90,7 +93,12 @@ fn obey(command: Action) {
 view Page() {
   var listener = Listener()
 
-  <main class="dark" on.keydown={if @listener.press(event, commands) is some(id) { obey(id) }}>
+  <main
+    class="dark"
+    class.measuring={@lesson.is_measuring}
+    class.beside={@is_inset_beside}
+    on.keydown={if @listener.press(event, commands) is some(id) { obey(id) }}
+  >
     <Panel lesson={edit @lesson}>
       <label>
         <input
@@ -103,7 +111,7 @@ view Page() {
       </label>
       <button class="link end" on.click={obey(:help)}>"How it works"</button>
     </Panel>
-    <div class="scene" class.measuring={@lesson.is_measuring}>
+    <div class="scene">
       <Table/>
       <Inset/>
       if @has_gpu == false {

@@ -123,6 +123,15 @@ test "the map fills in from the magnets outward, and the tallies add up all alon
   expect swinging == 0 and coral + gold + teal == 102_400
   expect coral > 25_000 and gold > 25_000 and (gold - teal).abs() < 50
 
+  // Tracing leaves the dyes as bright as they were.
+  places = [(0.0, -60.0), (52.0, 30.0), (-52.0, 30.0)]
+  untraced = places.map(((x, y)) => brightness_at(tab, x, y))
+  tab.click("Trace two bobs")
+  point_to(tab, 0.0, -90.0)
+  look_after(tab, 250ms)
+  expect tab.has_text(css("#hint"), "Both end at Coral")
+  expect places.map(((x, y)) => brightness_at(tab, x, y)) == untraced
+
   // The tour finds a tangle in this real map, and after a rest it outlines that one square.
   tab.click("Tour by itself")
   look_after(tab, 1s)
@@ -451,6 +460,31 @@ test "two neighbors are traced from the pointer, in the colors of where they end
 
   tab.click("Drop a square")
   expect tab.has_text(css("#hint"), "Click a tangled border")
+}
+
+test "in a zoomed square, the traced paths are shown large, beside the map" {
+  set_time_limit(10m)
+  tab = open_page()
+  tab.resize(1280, 720)
+  click_at(tab, 0.0, -150.0)
+  tab.click("Pause")
+  wait(3s)
+  small = tab.bounding_box(css("#inset"))
+  tab.click("Trace two bobs")
+  point_to(tab, -0.7, 0.0)
+  look_after(tab, 250ms)
+  expect tab.texts(css("#hint")) == ["Two bobs start 188 µm apart. Both end at Coral."]
+  (map, inset) = (tab.bounding_box(css("#table")), tab.bounding_box(css("#inset")))
+  expect inset.width > 450.0 and map.width > 450.0 and map.x + map.width <= inset.x
+
+  // They swing together down the middle of the table, which is still bare.
+  for y in [-60.0, -20.0, 20.0] {
+    expect seen_at(tab, 0.0, y, canvas: "#inset") == :pale
+    expect seen_at(tab, 150.0, y, canvas: "#inset") == :dark
+  }
+
+  tab.click("Drop a square")
+  expect tab.bounding_box(css("#inset")) == small
 }
 
 test "the tour is on until someone takes over, and can be switched back on" {

@@ -123,7 +123,8 @@ fn Lesson.camera_goal(self) -> Square? {
 }
 
 fn Lesson.wanted_backdrop_light(self) -> F32 {
-  if @aim != :following { 1 } else if @is_chasing() { 0.025 } else { 0.16 }
+  if @aim != :following or @pair is not none { return 1 }
+  if @is_chasing() { 0.025 } else { 0.16 }
 }
 
 // Takes in the fates that were read back from the GPU. They arrive late, so they may be those of a

@@ -16,7 +16,8 @@ pub fn Slip.length(self, spacing: F64) -> F64 { F64(@stitches) * spacing }
 // A column or a row of a square.
 pub type Line = Int where 0 <= it < stitches_across
 
-// The columns and rows of a start's partners: right, left, above and below, if they're in the square.
+// The columns and rows of a start's partners: right, left, above and below, if they're in the
+// square.
 pub fn Slip.partners(self, column: Int, row: Int) -> List<(Int, Int)> {
   gap = @stitches
   sides = [(column + gap, row), (column - gap, row), (column, row - gap), (column, row + gap)]

@@ -45,11 +45,17 @@ pub fn draw_table(canvas: HTMLCanvasElement, stage: Stage, lesson: Lesson, offer
 
 pub fn draw_inset(canvas: HTMLCanvasElement, stage: Stage, lesson: Lesson) {
   inset = inset_for(lesson) else return
+  backdrop_light: F32 = if lesson.pair is none { 0.5 } else { 1 }
   match inset {
     :close_up => draw_close_up(canvas, stage, lesson)
-    :overview => draw_scene(canvas, stage, lesson, whole_table, 0.5, (edit pass, lens) => {
-      marks.draw_frame(edit pass, lens, lesson.camera.in_view)
-    })
+    :overview => draw_scene(
+      canvas,
+      stage,
+      lesson,
+      whole_table,
+      backdrop_light,
+      (edit pass, lens) => { marks.draw_frame(edit pass, lens, lesson.camera.in_view) },
+    )
   }
 }
 

@@ -2,7 +2,7 @@
 // the color of its own ending as they part.
 import gpu
 import graphics { RenderPass }
-import shading { Quad, Rgb, Vec2, black, rgb, saturate, smoothstep, white }
+import shading { Quad, Rgb, Vec2, black, saturate, smoothstep, white }
 import ../dyes
 import ../lens { Lens }
 import ../pair { Pair, Trace }
@@ -25,8 +25,6 @@ pub fn draw(edit pass: RenderPass, lens: Lens, pair: Pair, seconds: F64) {
     bead(second.at(step), color_at(step, second, first), lens),
   ]
 
-  // The lights are turned down on all that lies under the paths.
-  pass.fill_with_alpha(:alpha, _ => rgb(0.003, 0.006, 0.022).with_alpha(0.91))
   draw_strokes(edit pass, strokes(first, second, lens) + strokes(second, first, lens), lens)
   draw_strokes(edit pass, beads, lens)
 }
@@ -51,16 +49,21 @@ fn strokes(own: Trace, other: Trace, lens: Lens) -> List<Stroke> {
     Stroke {
       from: lens.to_picture(own.at(step)),
       to: lens.to_picture(own.at(step + steps_per_stroke)),
-      radius: max(lens.span / 600, 0.6),
+      radius: lens.line_width() * 0.9,
       color: color_at(step, own, other),
     }
   })
 }
 
-// They're drawn on a dark casing, which makes them show on any part of the map.
+// They're drawn on a dark casing, which makes them show on any part of the map. Dimming the map
+// would do that too, but it turns Gold brown.
 fn draw_strokes(edit pass: RenderPass, lines: [Stroke], lens: Lens) {
-  casings =
-    lines.map(line => Stroke { ..line, radius: line.radius + lens.line_width() / 2, color: black })
+  casings = lines.map(line => Stroke {
+    ..line,
+    radius: line.radius + lens.line_width() * 1.5,
+    color: black,
+  })
+
   pass.draw_quads(
     gpu.Buffer.of(casings + lines),
     :alpha,
