@@ -13,9 +13,10 @@ aside .row { --gap: 0.4rem; }
 h1 { margin: 0 0 0.5rem; font: italic 400 2rem/1.1 "Iowan Old Style", Palatino, Georgia, "Liberation Serif", serif; }
 
 aside h2 { margin: 0; color: var(--muted-foreground); font-size: 0.75rem; font-weight: 600; letter-spacing: 0.08em; text-transform: uppercase; }
-section { display: grid; gap: 0.55rem; }
+section { display: grid; gap: 0.45rem; }
 .segmented { display: flex; width: 100%; }
 .segmented button { flex: 1 1 auto; padding-inline: 0.3rem; }
+.levels button { padding-inline: 0.4rem; }
 .levels [aria-pressed=true] { color: #0d1122; background: var(--foreground); }
 .handles { display: flex; }
 .handles button { width: 1.2rem; min-width: 0; height: 1.5rem; min-height: 0; padding: 0; border: 0; background: radial-gradient(circle, currentColor 0.33rem, transparent 0.38rem); box-shadow: none; }
@@ -31,7 +32,11 @@ figure { position: absolute; right: 0.8rem; bottom: 0.8rem; width: var(--inset-s
 figure.absent { visibility: hidden; }
 figcaption { margin: 0; padding: 0.3rem; color: var(--foreground); font-size: 0.8rem; font-variant-numeric: tabular-nums; line-height: 1.25; text-align: center; }
 #inset { display: block; width: 100%; height: var(--inset-size); }
-dialog { width: 38rem; }
+dialog { width: 56rem; }
+dialog .stack { display: block; columns: 22rem; column-gap: 2rem; }
+dialog .stack > * { margin: 0 0 1rem; break-inside: avoid; }
+dialog .stack > h2, dialog .stack > button { column-span: all; }
+dialog .stack > button { display: flex; width: 100%; margin: 1rem 0 0; }
 .no-gpu { position: absolute; inset: 45% 1rem auto; text-align: center; }
 
 /* Where there's room, the slips' chart leaves the panel for the scene's right edge, above the inset. */

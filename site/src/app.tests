@@ -552,11 +552,13 @@ test "two bobs can be traced without a mouse" {
   expect tab.texts(css("#hint")) == ["Two bobs start 1.5 mm apart. Both end at Coral."]
 }
 
-test "the help says when a bob has settled, and when it's caught" {
+test "the help says when a bob has settled, when it's caught, and what the verdicts mean" {
   tab = open_tab("/")
   tab.press("?")
   expect tab.has_text(css("dialog"), "within 2.5 cm of one magnet")
   expect tab.has_text(css("dialog"), "The line under Swinging says how many are caught")
+  expect tab.texts(css("dialog strong")) == ["Matters", "Safe", "Not known"]
+  expect tab.has_text(css("dialog"), "the start and all its partners have the same ending")
   tab.click("Close")
   expect tab.count(css("dialog")) == 0
 }

@@ -25,6 +25,16 @@ pub view Help(on.close) {
         "no telling, so those bobs aren’t counted as caught."
       </p>
       <p>
+        "“Measure a slip” compares each start with its partners, which lie one slip to its right, to "
+        "its left, above it and below it, in the same square. A bob’s ending is its magnet, or "
+        "“between the magnets” once it’s caught. The slip " <strong>"Matters"</strong>
+        " if the start has an ending and a partner has a different one. It’s " <strong>"Safe"</strong>
+        " if the start and all its partners have the same ending, and otherwise it’s "
+        <strong>"Not known"</strong>
+        ". Paint keeps its color only where the slip matters, and is gray elsewhere. The × buttons "
+        "choose which map all the figures describe."
+      </p>
+      <p>
         "Scroll or pinch to zoom, and drag to look around. While the table has the focus, the "
         "arrow keys, + and − do the same. While a magnet’s dot in the panel has it, the arrow keys "
         "move that magnet, finely with Shift. Changing the magnets or the friction wipes the maps."
