@@ -66,13 +66,11 @@ pub type Lesson {
   }
   // Only a count of its fates changes a release's figures.
   claim every method except [record] {
-    if @latest.id == old @latest.id { @latest.census == old @latest.census }
+    if @latest.id == old @latest.id { @latest.has_figures_of(old @latest) }
   }
   claim every method except [record] {
     every wider in @earlier {
-      (old @earlier + [old @latest]).any(
-        was => wider.is_same_as(was) and wider.census == was.census
-      )
+      (old @earlier + [old @latest]).any(was => wider.is_same_as(was) and wider.has_figures_of(was))
     }
   }
   // The switch and the slip last through everything else.
@@ -130,22 +128,21 @@ fn Lesson.wanted_backdrop_light(self) -> F32 {
 // Takes in the fates that were read back from the GPU. They arrive late, so they may be those of a
 // release that has been dropped.
 pub fn Lesson.record(edit self, release_id: Int, fates: [Fate]) {
-  spec before = old @releases()
-  claim every k, kept in @releases() {
-    kept.is_same_as(before[k])
-      and (if kept.id == release_id {
-        kept.census.is_count_of(fates)
-      } else {
-        identical(kept, before[k])
-      })
-  }
-
-  claim if before.all(kept => kept.id != release_id) { identical(self, old self) }
+  claim has_taken_in(old @latest, @latest, release_id, fates)
+  claim @earlier.size == old @earlier.size
+  claim every k, wider in @earlier { has_taken_in((old @earlier)[k], wider, release_id, fates) }
+  claim identical(self, Lesson { ..old self, latest: @latest, earlier: @earlier })
 
   if release_id == @latest.id { @latest.record(fates) }
   for edit wider in @earlier {
     if wider.id == release_id { wider.record(fates) }
   }
+}
+
+// A count becomes the figures of the release that has its id, and leaves any other as it was.
+spec fn has_taken_in(before: Release, after: Release, release_id: Int, fates: [Fate]) -> Bool {
+  if before.id != release_id { return identical(after, before) }
+  after.is_same_as(before) and after.census.is_count_of(fates) and after.fates.value == fates
 }
 
 // ## Releasing

@@ -52,6 +52,10 @@ pub spec fn Release.is_same_as(self, other: Release) -> Bool {
   @id == other.id and identical(@rig, other.rig) and identical(@square, other.square)
 }
 
+pub spec fn Release.has_figures_of(self, other: Release) -> Bool {
+  @census == other.census and identical(@fates, other.fates)
+}
+
 pub fn Release.new(id: Int, take rig: Rig, square: Square) -> Release {
   claim result.id == id and identical(result.rig, rig) and result.census.swinging == 102_400
   claim result.census.caught == 0 and result.fates.all(fate => fate == :roaming)
@@ -91,7 +95,7 @@ pub fn Release.is_over(self) -> Bool { @end is some(last) and @clock >= last }
 pub fn Release.is_ripe(self) -> Bool { @is_over() or @steps_due() >= ripe_step }
 
 pub fn Release.advance(edit self, seconds: F64) {
-  claim @census == old @census and identical(@fates, old @fates)
+  claim @has_figures_of(old self)
 
   if @held_for < hold_seconds {
     @held_for += seconds

@@ -28,7 +28,8 @@ pub view Help(on.close) {
         "“Measure a slip” compares each start with its partners, which lie one slip to its right, to "
         "its left, above it and below it, in the same square. A bob’s ending is its magnet, or "
         "“between the magnets” once it’s caught. The slip " <strong>"Matters"</strong>
-        " if the start has an ending and a partner has a different one. It’s " <strong>"Safe"</strong>
+        " if the start has an ending and a partner has a different one. It’s "
+        <strong>"Safe"</strong>
         " if the start and all its partners have the same ending, and otherwise it’s "
         <strong>"Not known"</strong>
         ". Paint keeps its color only where the slip matters, and is gray elsewhere. The × buttons "
