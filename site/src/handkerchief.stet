@@ -22,14 +22,19 @@ pub fn Handkerchief.new(square: Square) -> Handkerchief {
   Handkerchief { bobs }
 }
 
-// Swings every bob on, until `step` steps have passed since the release.
+// Swings every bob on, until `step` steps have passed since the release. One that has stopped for
+// good is spared the rest of them.
 pub fn Handkerchief.swing_to(edit self, step: u32, field: Field) {
   if step <= @steps { return }
   owed = step - @steps
   @bobs.update((_, _, edit bob) => {
     if bob.fate is :settled(_) { return }
     local = field.local_copy()
-    for _ in 0..owed { bob.swing(local) }
+    for _ in 0..owed {
+      before = copy bob
+      bob.swing(local)
+      if bob.has_stopped(before) { break }
+    }
   })
 
   @steps = step

@@ -16,6 +16,9 @@ const magnet_depth: F32 = 0.3
 const calm_speed: F32 = 0.5
 const calm_distance: F32 = 0.25
 
+// This is far less than the rounding in the magnets' pull, so it can't be the start of a slide.
+const least_change: F32 = 1e-12
+
 pub const least_friction = 10
 pub const most_friction = 30
 
@@ -199,6 +202,13 @@ pub fn Bob.swing(edit self, field: Field) {
   @at += @velocity * step_time
   if @fate != :caught { @fate = @fate.after(@judge(field)) }
   @steps = @steps +% 1
+}
+
+// Whether the step from `before` left it as it was, so that more steps would do the same.
+pub fn Bob.has_stopped(self, before: Bob) -> Bool {
+  @fate == before.fate
+    and (@at - before.at).max_abs_component() < least_change
+    and (@velocity - before.velocity).max_abs_component() < least_change
 }
 
 // Where it was a part of a step ago, which lets slow motion be drawn smoothly.

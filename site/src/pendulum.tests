@@ -271,3 +271,43 @@ test "a hollow is found even if the middle of the table slopes away from it" {
   expect swung(Bob { at: Vec2.zero() }, field, 5000).fate == :settled(0)
   expect swung(Bob { at: vec2(-0.5, -0.2) }, field, 5000).fate == :caught
 }
+
+// Swings a bob until it seems to have stopped, if it does within this many steps.
+fn stopped(start: Bob, field: Field, most_steps: Int) -> Bob? {
+  var bob = start
+  for _ in 0..most_steps {
+    before = copy bob
+    bob.swing(field)
+    if bob.has_stopped(before) { return bob }
+  }
+
+  none
+}
+
+fn check_stop(start: Bob, field: Field) {
+  bob = stopped(start, field, 40_000) else return
+  later = swung(bob, field, 40_000)
+  expect later.fate == bob.fate and (later.at - bob.at).length() < 1e-5
+}
+
+test "a bob that seems to have stopped would have gone nowhere" (seed: u32) {
+  set_time_limit(5m)
+  for field in [spread_table(seed), crowded_table(seed)] {
+    check_stop(Bob { at: random_bob(seed).at / 2 }, field)
+  }
+}
+
+test "a bob that's barely moving on almost level ground isn't taken to have stopped" {
+  set_time_limit(5m)
+  (x, y) = each((195, 0), (138, 138), (195, 10), (195, 12))
+  field = field_of([(-x, -y), (x, y)], each(10, 30))
+  for power in 2..8 { check_stop(Bob { at: vec2(F32(0.1).powi(power), 0) }, field) }
+}
+
+test "a bob stops in a very shallow hollow, but not while it lingers at a magnet" {
+  shallow = field_of([(-197, 0), (197, 0)], usual_friction)
+  expect stopped(Bob { at: vec2(0.05, 0.5) }, shallow, 20_000)?.fate == some(:roaming)
+
+  at_rest = Bob { at: vec2(0, -1), fate: :lingering(0, 5) }
+  expect not Bob { ..at_rest, fate: :lingering(0, 6) }.has_stopped(at_rest)
+}
