@@ -14,9 +14,15 @@ const most_steps_a_frame = 200
 // The chosen release is counted about this many times as often as any other.
 const chosen_weight = 4
 
-// There's one handkerchief for each release, by its id. `last_counted` has the step at which its
-// fates were last asked for.
-pub type Stage { handkerchiefs: Map<Int, Handkerchief>, last_counted: Map<Int, u32> }
+// When a release's fates were last asked for: at which of its steps, and on which of all the turns.
+data Count { step: u32, turn: Int }
+
+// There's one handkerchief for each release, by its id.
+pub type Stage {
+  handkerchiefs: Map<Int, Handkerchief>,
+  last_counted: Map<Int, Count>,
+  turn: Int = 1,
+}
 
 pub fn Stage.new() -> Stage { Stage { handkerchiefs: Map(), last_counted: Map() } }
 
@@ -71,15 +77,15 @@ fn Stage.has_new_fates(self, release: Release) -> Bool {
   steps = @handkerchief(release).steps
   steps >= release.steps_due()
     and release.census.swinging > 0
-    and @last_counted.get(release.id) != some(steps)
+    and @last_counted.get(release.id)?.step != some(steps)
 }
 
 // The releases take turns, so that a wider map's figures are ready when it's chosen.
 pub fn Stage.next_to_count(self, lesson: Lesson) -> Release? {
   waiting = lesson.releases().filter(release => @has_new_fates(release))
   waiting.max_by(release => {
-    uncounted = Int(release.steps_due()) - (@last_counted.get(release.id) else 0)
-    if release.id == lesson.chosen().id { uncounted * chosen_weight } else { uncounted }
+    waited = @turn - (@last_counted.get(release.id)?.turn else 0)
+    if release.id == lesson.chosen().id { waited * chosen_weight } else { waited }
   })
 }
 
@@ -91,6 +97,7 @@ pub fn Stage.new_fates(edit self, release: Release) -> gpu.Buffer<Fate>? {
   }
 
   if not @has_new_fates(release) { return none }
-  @last_counted[release.id] = @handkerchief(release).steps
+  @last_counted[release.id] = Count { step: @handkerchief(release).steps, turn: @turn }
+  @turn += 1
   @handkerchief(release).fates()
 }

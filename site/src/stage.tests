@@ -70,3 +70,22 @@ test "while the lesson is paused, each map is counted once more" {
 
   expect counted == [1, 0]
 }
+
+test "a map whose clock runs faster doesn't take the chosen one's turns" {
+  set_time_limit(2m)
+  var stage = Stage(), lesson = Lesson(), turns = [0, 0]
+  for seconds in [1.6, 0.5] { lesson.advance(seconds) }
+
+  // The finest square's clock starts far more slowly than the whole table's.
+  lesson.release(Square { center: vec2(0.0, 0.0), width: 0.0 })
+  set_going(edit stage, edit lesson)
+  for _ in 0..10 {
+    lesson.advance(0.25)
+    stage.catch_up(lesson)
+    release = stage.next_to_count(lesson) else panic("the whole table has moved")
+    expect stage.new_fates(release) is not none
+    turns[release.id] += 1
+  }
+
+  expect turns[0] >= 1 and turns[1] >= 5
+}
