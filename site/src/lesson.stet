@@ -179,6 +179,16 @@ fn Lesson.start_over_on(edit self, take rig: Rig) {
   @chosen_id = @latest.id
 }
 
+// Hurries the chosen map to its end, unless that's already under way or done.
+pub fn Lesson.finish(edit self) {
+  if not @chosen().can_be_finished() { return }
+  @is_paused = false
+  if @latest.id == @chosen_id { @latest.begin_finish() }
+  for edit wider in @earlier {
+    if wider.id == @chosen_id { wider.begin_finish() }
+  }
+}
+
 // The square that a click at this point would release.
 pub fn Lesson.square_at(self, point: Point) -> Square {
   Square { center: point, width: @camera.in_view.width / dive_factor }.fitted()

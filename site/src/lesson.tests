@@ -140,3 +140,76 @@ test "a trace uses the slip inside the chosen square, and neighbors anywhere els
   lesson.measure(false, :four)
   expect gap_in_mm(lesson) == some("0.19")
 }
+
+fn clocks(lesson: Lesson) -> List<F64> { lesson.releases().map(one => one.clock) }
+
+test "a finish hurries the map that it was asked for, whichever is chosen next, and no other" {
+  var lesson = Lesson()
+  for width in [0.6, 0.1] { lesson.release(patch(1, width)) }
+  asked = each(0..3)
+  lesson.choose(asked)
+  var unhurried = copy lesson
+  lesson.finish()
+  lesson.choose(each(0..3))
+  run_for(edit lesson, 3)
+  run_for(edit unhurried, 3)
+  for id, clock in clocks(lesson) {
+    expect if id == asked { clock > 100_000.0 } else { clock == clocks(unhurried)[id] }
+  }
+}
+
+test "a release that follows a finish is held, and then goes at its usual pace" {
+  var lesson = Lesson()
+  lesson.finish()
+  run_for(edit lesson, 1)
+  match each(0..3) {
+    0 => lesson.release(patch(1, 0.6))
+    1 => lesson.start_over()
+    else => lesson.set_friction(30)
+  }
+
+  run_for(edit lesson, 1)
+  expect lesson.latest.clock == 0.0
+  run_for(edit lesson, 2)
+  expect 20.0 < lesson.latest.clock < 40.0 and lesson.latest.can_be_finished()
+}
+
+test "finishing resumes the lesson, but asking again does nothing" {
+  var lesson = Lesson()
+  lesson.is_paused = true
+  lesson.finish()
+  run_for(edit lesson, 1)
+  clock = lesson.latest.clock
+  lesson.is_paused = true
+  lesson.finish()
+  run_for(edit lesson, 10)
+  expect lesson.is_paused and 0.0 < clock and lesson.latest.clock == clock
+
+  lesson.is_paused = false
+  run_for(edit lesson, 2)
+  expect lesson.latest.clock > 100_000.0
+}
+
+test "a finish brings a following view back to its square, and leaves any other where it is" {
+  var lesson = Lesson()
+  lesson.release(patch(1, each(0.6, 0.002)))
+  run_for(edit lesson, 6)
+  expect lesson.is_chasing()
+  is_moved = each(false, true)
+  if is_moved { lesson.drag_view(Point.zero(), patch(-1, 0.6).center, 2.0) }
+  wanted = if is_moved { lesson.camera.in_view } else { lesson.latest.square }
+  lesson.finish()
+  run_for(edit lesson, 5)
+  expect lesson.camera.in_view == wanted
+}
+
+test "a trace goes on at its own pace during a finish" {
+  var lesson = Lesson()
+  lesson.trace_in_view()
+  var unhurried = copy lesson
+  lesson.finish()
+  run_for(edit lesson, 2)
+  run_for(edit unhurried, 2)
+  expect lesson.pair is not none and lesson.pair == unhurried.pair and lesson.tool == :pair
+  expect lesson.seconds_traced == unhurried.seconds_traced
+}

@@ -22,8 +22,19 @@ const top_steps_per_second = 130.0
 // In steps, with a little to spare.
 const longest_flight = flight_seconds * top_steps_per_second + 2.0
 
-// `clock` counts steps of the pendulums, and runs on between them. It has no `end` until every bob
-// has settled. `tangle` is the most tangled place in its map, once that's ripe. `fates` are those
+// A finish hurries the clock for at most this long, which leaves time for a last drop to land.
+const hurry_seconds = 3.5
+const top_hurried_steps_per_second = 500_000.0
+
+// A browser gives up on a GPU that's kept busy for too long at once. So in one frame a finish takes
+// no more steps than this, over all the bobs that are swinging.
+const most_bob_steps_a_frame = 1_000_000_000
+
+type Finish = unasked | asked(seconds_ago: F64)
+
+// `clock` counts steps of the pendulums, and runs on between them. Once every bob has settled or is
+// caught, the last drop lands when it reaches `painted_at`. It has no `end` until every bob has
+// settled. `tangle` is the most tangled place in its map, once that's ripe. `fates` are those
 // of the last count, in rows.
 pub type Release {
   pub readonly id: Int,
@@ -33,7 +44,9 @@ pub type Release {
   pub readonly fates: Frozen<List<Fate>>,
   pub readonly clock: F64 = 0.0,
   pub readonly tangle: Point? = none,
+  painted_at: F64? = none,
   end: F64? = none,
+  finish: Finish = :unasked,
   held_for: F64 = 0.0,
   scouts: Scouts,
   close_up_width: F64,
@@ -78,7 +91,9 @@ pub fn Release.record(edit self, fates: [Fate]) {
 
   @fates = Frozen.of(fates.list())
   @census = Census.of(fates, @rig.layout.spots.size)
-  @end = if @census.swinging == 0 { @end else (@clock + longest_flight) } else { none }
+  have_all_ended = @census.swinging == @census.caught
+  @painted_at = if have_all_ended { @painted_at else (@clock + longest_flight) } else { none }
+  @end = if @census.swinging == 0 { @painted_at } else { none }
   if @tangle is none and (@census.swinging == 0 or @is_ripe()) {
     @tangle = tangles.most_tangled(@square, fates)
   }
@@ -91,8 +106,29 @@ pub fn Release.gathering_place(self) -> Vec2? {
 
 pub fn Release.is_over(self) -> Bool { @end is some(last) and @clock >= last }
 
+fn Release.is_painted(self) -> Bool { @painted_at is some(last) and @clock >= last }
+
 // Whether its map is finished, or has had long enough.
 pub fn Release.is_ripe(self) -> Bool { @is_over() or @steps_due() >= ripe_step }
+
+// Whether a finish has ever been asked of it.
+pub fn Release.is_hurried(self) -> Bool { @finish != :unasked }
+
+pub fn Release.can_be_finished(self) -> Bool { not @is_hurried() and not @is_painted() }
+
+// Lets the cloth go, if it's still held, and hurries its clock from now on.
+pub fn Release.begin_finish(edit self) { (@finish, @held_for) = (:asked(0.0), hold_seconds) }
+
+// Caught bobs never stop swinging, so they're hurried until the map is ripe, and they've gathered.
+// Some bobs never get an ending, so time can run out too. They then swing on at the usual pace.
+pub fn Release.is_being_finished(self) -> Bool {
+  @finish is :asked(ago) and ago < hurry_seconds and not (@is_painted() and @is_ripe())
+}
+
+// The most steps that a finish moves its clock by in one frame.
+pub fn Release.longest_stride(self) -> u32 {
+  u32(most_bob_steps_a_frame / max(@census.swinging, 8000))
+}
 
 pub fn Release.advance(edit self, seconds: F64) {
   claim @has_figures_of(old self)
@@ -100,13 +136,31 @@ pub fn Release.advance(edit self, seconds: F64) {
   if @held_for < hold_seconds {
     @held_for += seconds
   } else {
-    @clock += @pace() * seconds
+    @clock += @stride(seconds)
     if @end is some(last) { @clock = min(@clock, last) }
-    @scouts.swing_to(@steps_due(), @rig.field)
+    match @finish {
+      :unasked => @scouts.swing_to(@steps_due(), @rig.field)
+      :asked(ago) => @finish = :asked(ago + seconds)
+    }
   }
 
   // The close-up widens as fast as the cloth does, but narrows slowly, so that it doesn't throb.
   @close_up_width = max(@extent().width, @close_up_width * (-seconds * 0.7).exp())
+}
+
+// How many steps the clock moves by in a frame that takes this long.
+fn Release.stride(self, seconds: F64) -> F64 {
+  if @finish is :asked(ago) and @is_being_finished() {
+    return min(hurried_steps_per_second(ago) * seconds, F64(@longest_stride()))
+  }
+
+  @pace() * seconds
+}
+
+// The cloth is seen to fold for a second, and most maps are done soon after. The top speed is for
+// an almost level table, whose last bobs would have taken an hour.
+fn hurried_steps_per_second(seconds_in: F64) -> F64 {
+  min(500.0 + 1000.0 * seconds_in.powi(8), top_hurried_steps_per_second)
 }
 
 // A tiny square would leave the picture in one step, so its clock starts very slowly.
@@ -126,10 +180,11 @@ pub fn Release.presence(self) -> F32 { F32(min(0.1 + @held_for * 2.0, 1.0)) }
 // How far the bobs are ahead of the clock, which is less than a step.
 pub fn Release.steps_ahead(self) -> F32 { F32(max(F64(@steps_due()) - @clock, 0.0)) }
 
-// Whether the cloth is out on its wide swings, between being let go and starting to settle.
+// Whether the cloth is out on its wide swings, between being let go and starting to settle. A
+// hurried one is too quick for the cameras or the scouts to follow.
 pub fn Release.is_traveling(self) -> Bool {
   energy_spent = F32(@clock) * step_time * @rig.field.friction
-  @clock > 0.0 and energy_spent < 2.7 and @census.settled_share() < 0.01
+  not @is_hurried() and @clock > 0.0 and energy_spent < 2.7 and @census.settled_share() < 0.01
 }
 
 // Roughly where the cloth is.

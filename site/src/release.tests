@@ -79,3 +79,57 @@ test "while even one bob is swinging, the steps go on" (seconds: Wait, straggler
     expect release.steps_due() > before + 100
   }
 }
+
+// Coral has every bob but these.
+fn coral_but(count: Size, fate: Fate) -> List<Fate> {
+  List.filled_by(bob_count, k => if k < count { fate } else { :settled(0) })
+}
+
+test "a map can be finished until its last drop has landed, whether or not bobs are caught" {
+  var release = Release(0, triangle(), square.whole_table)
+  expect release.can_be_finished()
+  run_for(edit release, 15)
+  release.record(coral_but(each(0, 20_000), :caught))
+  run_for(edit release, 1)
+  expect release.can_be_finished()
+  run_for(edit release, 1)
+  expect not release.can_be_finished()
+}
+
+test "a finish is over once every bob has an ending and the drops have landed" {
+  var release = Release(0, triangle(), square.whole_table)
+  release.begin_finish()
+  run_for(edit release, 1)
+  caught = each(0, 20_000)
+  release.record(coral_but(caught, :caught))
+  counted_at = release.clock
+  expect release.is_being_finished()
+  run_for(edit release, 1)
+  expect not release.is_being_finished() and not release.can_be_finished()
+  expect counted_at + 156.0 < release.clock < 6000.0
+  expect release.is_ripe() and release.is_over() == (caught == 0)
+}
+
+test "a finish gives stragglers over an hour's steps, and then they go on at the usual pace" {
+  frames_a_second = each(4, 60, 144)
+  var release = Release(0, triangle(), Square { center: vec2(0.0, 0.0), width: each(4.8, 0.002) })
+  release.begin_finish()
+  release.record(coral_but(600, :roaming))
+  for _ in 0..frames_a_second * 15 / 4 { release.advance(1.0 / F64(frames_a_second)) }
+  expect release.steps_due() > 700_000 and not release.is_being_finished()
+
+  before = release.steps_due()
+  run_for(edit release, 10)
+  expect 1299 <= release.steps_due() - before <= 1301
+  expect not release.is_over() and not release.can_be_finished()
+}
+
+test "a finish takes fewer steps in a frame while many bobs are swinging" {
+  var release = Release(0, triangle(), square.whole_table)
+  release.begin_finish()
+  for _ in 0..20 {
+    before = release.steps_due()
+    release.advance(0.25)
+    expect 0 < release.steps_due() - before < 10_000
+  }
+}

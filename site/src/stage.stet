@@ -11,8 +11,9 @@ import ./release { Release }
 // A browser gives up on a GPU that's kept busy for too long at once.
 const most_steps_a_frame = 200
 
-// The chosen release is counted about this many times as often as any other.
-const chosen_weight = 4
+// The chosen release, and one that's being finished, are counted about this many times as often as
+// any other.
+const urgent_weight = 4
 
 // When a release's fates were last asked for: at which of its steps, and on which of all the turns.
 data Count { step: u32, turn: Int }
@@ -57,9 +58,10 @@ fn Stage.swing(edit self, release: Release) {
     @handkerchiefs[release.id] = Handkerchief(release.square)
   }
 
+  most_steps = if release.is_hurried() { release.longest_stride() } else { most_steps_a_frame }
   if edit @handkerchiefs.get(release.id) is some(swinging) {
     swinging.swing_to(
-      min(release.steps_due(), swinging.steps.saturating_add(most_steps_a_frame)),
+      min(release.steps_due(), swinging.steps.saturating_add(most_steps)),
       release.rig.field,
     )
   }
@@ -85,7 +87,8 @@ pub fn Stage.next_to_count(self, lesson: Lesson) -> Release? {
   waiting = lesson.releases().filter(release => @has_new_fates(release))
   waiting.max_by(release => {
     waited = @turn - (@last_counted.get(release.id)?.turn else 0)
-    if release.id == lesson.chosen().id { waited * chosen_weight } else { waited }
+    is_urgent = release.id == lesson.chosen().id or release.is_being_finished()
+    if is_urgent { waited * urgent_weight } else { waited }
   })
 }
 

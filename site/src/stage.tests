@@ -89,3 +89,19 @@ test "a map whose clock runs faster doesn't take the chosen one's turns" {
 
   expect turns[0] >= 1 and turns[1] >= 5
 }
+
+test "the bobs keep up with a finish, so that they can be counted at every frame" {
+  set_time_limit(2m)
+  var stage = Stage(), lesson = Lesson()
+
+  // These bobs settle at once, which keeps the test quick.
+  lesson.release(Square { center: vec2(0.85, 0.49), width: 0.02 })
+  lesson.finish()
+  for _ in 0..16 {
+    lesson.advance(0.25)
+    stage.swing(lesson.latest)
+    expect stage.has_new_fates(lesson.latest)
+  }
+
+  expect lesson.latest.steps_due() > 50_000
+}
