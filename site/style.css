@@ -14,6 +14,9 @@ h1 { margin: 0 0 0.5rem; font: italic 400 2rem/1.1 "Iowan Old Style", Palatino, 
 
 aside h2 { margin: 0; color: var(--muted-foreground); font-size: 0.75rem; font-weight: 600; letter-spacing: 0.08em; text-transform: uppercase; }
 section { display: grid; gap: 0.45rem; }
+/* These four stay on one line, even in a wide font. */
+.actions { flex-wrap: nowrap; }
+.actions button:not(.icon) { flex: 1 1 auto; padding-inline: 0.3rem; }
 .segmented { display: flex; width: 100%; }
 .segmented button { flex: 1 1 auto; padding-inline: 0.3rem; }
 .levels button { padding-inline: 0.4rem; }

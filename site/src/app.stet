@@ -86,6 +86,7 @@ fn obey(command: Action) {
     :measure => @lesson.measure(not @lesson.is_measuring, @lesson.slip)
     :start_over => @lesson.start_over()
     :pause => @lesson.is_paused = not @lesson.is_paused
+    :finish => @lesson.finish()
     :help => @shows_help = true
   }
 }

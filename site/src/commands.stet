@@ -1,7 +1,7 @@
 // The keyboard's shortcuts.
 import widgets/shortcuts { Command }
 
-pub type Action = release_here | trace_here | measure | start_over | pause | help
+pub type Action = release_here | trace_here | measure | start_over | pause | finish | help
 
 pub const commands: List<Command<Action>> = [
   Command { id: Action.release_here, label: "Release a square over what’s in view", keys: "r" },
@@ -9,5 +9,6 @@ pub const commands: List<Command<Action>> = [
   Command { id: Action.measure, label: "Measure a slip", keys: "m" },
   Command { id: Action.start_over, label: "Start over", keys: "s" },
   Command { id: Action.pause, label: "Pause or resume", keys: "p" },
+  Command { id: Action.finish, label: "Finish the chosen map", keys: "f" },
   Command { id: Action.help, label: "Show this help", keys: "?" },
 ]

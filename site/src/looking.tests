@@ -11,6 +11,13 @@ pub fn open_page() -> BrowserTab {
   tab
 }
 
+pub fn open_without_tour() -> BrowserTab {
+  tab = open_page()
+  tab.resize(1280, 720)
+  tab.click("Tour by itself")
+  tab
+}
+
 // Lets time pass, and draws only its last frame, since a test's GPU is slow.
 pub fn look_after(tab: BrowserTab, time: Duration) {
   wait(time - 250ms)

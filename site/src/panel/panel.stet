@@ -18,7 +18,7 @@ pub view Panel(edit lesson: Lesson, children: view()) {
     </header>
     // With a key, the bars don't slide from one map's figures to another's.
     <Tallies key={@lesson.chosen().id} census={@lesson.chosen().census}/>
-    <div class="row">
+    <div class="row actions">
       <button class="primary" on.click={@lesson.release_in_view()}>"Release here"</button>
       <button on.click={@lesson.start_over()}>"Start over"</button>
       <button
@@ -27,6 +27,15 @@ pub view Panel(edit lesson: Lesson, children: view()) {
         on.click={@lesson.is_paused = not @lesson.is_paused}
       >
         <Icon name={if @lesson.is_paused { icons.play } else { icons.pause }}/>
+      </button>
+      <button
+        class="icon"
+        aria-label="Finish"
+        title="Finish the chosen map (F)"
+        disabled={not @lesson.chosen().can_be_finished()}
+        on.click={@lesson.finish()}
+      >
+        <Icon name={icons.skip_forward}/>
       </button>
     </div>
     <section>

@@ -1,6 +1,6 @@
 import test_tabs { BoundingBox, BrowserTab, becomes_true, css, open_tab, wait }
 import ../looking {
-  are_about, caught, click_at, look_after, open_page, open_table, point_to, seen_at, tallies,
+  are_about, caught, click_at, look_after, open_page, open_table, open_without_tour, point_to, seen_at, tallies,
   verdicts,
 }
 
@@ -26,13 +26,6 @@ fn shows_the_first_map(tab: BrowserTab) -> Bool {
 fn choose_slip(tab: BrowserTab, length: Str) { tab.click(css(".slips label", showing: length)) }
 
 fn chosen_slip(tab: BrowserTab) -> List<Text> { tab.texts(css(".slips label:has(:checked)")) }
-
-fn open_without_tour() -> BrowserTab {
-  tab = open_page()
-  tab.resize(1280, 720)
-  tab.click("Tour by itself")
-  tab
-}
 
 fn finish(tab: BrowserTab) { expect becomes_true(60s, () => tallies(tab)[0] == 0) }
 

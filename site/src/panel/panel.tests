@@ -1,0 +1,102 @@
+import test_tabs { BrowserTab, css, open_tab, wait }
+import ../looking { are_about, click_at, look_after, open_without_tour, seen_at, tallies, verdicts }
+
+with test_tabs
+
+fn has_the_first_maps_tallies(tab: BrowserTab) -> Bool {
+  are_about(tallies(tab), [0, 33_800, 34_300, 34_300, 102_400])
+}
+
+// Waits for the five seconds that a finish may take, and draws the last frame.
+fn watch_the_finish(tab: BrowserTab) {
+  always(() => tallies(tab).sum() == 2 * 102_400, () => look_after(tab, 5s))
+}
+
+test "Finish paints a cloth that still lies flat, and F then paints a finer square" {
+  set_time_limit(20m)
+  tab = open_without_tour()
+  tab.click("Finish")
+  expect tab.is_disabled("Finish")
+  watch_the_finish(tab)
+  expect has_the_first_maps_tallies(tab) and tab.is_disabled("Finish")
+  expect seen_at(tab, 40.0, -60.0) == :coral and seen_at(tab, 6.0, 30.0) == :gold
+
+  tab.press("m")
+  click_at(tab, 162.96, -118.52)
+  expect tab.is_enabled("Finish")
+  wait(2s)
+  tab.press("f")
+  watch_the_finish(tab)
+  expect are_about(tallies(tab), [0, 24_388, 46_450, 31_562, 102_400])
+  expect are_about(verdicts(tab), [12_858, 89_542, 0])
+
+  // The view is already on that square, so its button changes nothing in the picture.
+  look_after(tab, 2s)
+  shades = List.filled_by(47, k => seen_at(tab, F64(k) * 10.0 - 230.0, 0.0))
+  tab.click("×8")
+  look_after(tab, 5s)
+  expect List.filled_by(47, k => seen_at(tab, F64(k) * 10.0 - 230.0, 0.0)) == shades
+  expect shades.has(:gray) and shades.any(shade => shade != :gray)
+}
+
+test "a finish goes on when another map is chosen, and doesn't hurry that one" {
+  set_time_limit(20m)
+  tab = open_without_tour()
+  wait(2s)
+  click_at(tab, 162.96, -118.52)
+  for button in ["×1", "Finish", "×8"] { tab.click(button) }
+  wait(5s)
+  expect tallies(tab)[0] == 102_400 and tab.is_enabled("Finish")
+  tab.click("×1")
+  expect has_the_first_maps_tallies(tab) and tab.is_disabled("Finish")
+}
+
+test "Finish resumes a paused page" {
+  set_time_limit(20m)
+  tab = open_without_tour()
+  wait(3s)
+  tab.click("Pause")
+  tab.click("Finish")
+  expect tab.is_visible("Pause")
+  watch_the_finish(tab)
+  expect has_the_first_maps_tallies(tab)
+}
+
+test "pausing holds a finish still, and resuming carries on with it" {
+  set_time_limit(20m)
+  tab = open_without_tour()
+  tab.click("Finish")
+  wait(each(0s, 1s))
+  tab.click("Pause")
+  wait(1s)
+  held = tallies(tab)
+  tab.press("f")
+  wait(9s)
+  expect held[0] > 0 and tallies(tab) == held and tab.is_disabled("Finish")
+  tab.click("Resume")
+  watch_the_finish(tab)
+  expect has_the_first_maps_tallies(tab)
+}
+
+test "a change to the table during a finish starts a release at the usual pace" {
+  set_time_limit(20m)
+  tab = open_without_tour()
+  tab.click("Finish")
+  tab.type("Friction", "30")
+  look_after(tab, 3s)
+  expect tallies(tab)[0] == 102_400 and seen_at(tab, -232.0, 232.0) == :dark
+  expect seen_at(tab, 40.0, -60.0) != :coral and seen_at(tab, 52.0, 30.0) != :gold
+  tab.click("Finish")
+  watch_the_finish(tab)
+  expect are_about(tallies(tab), [0, 37_090, 32_655, 32_655, 102_400])
+}
+
+test "Finish stands beside Pause, and the help lists its key" {
+  tab = open_tab("/")
+  tab.resize(1280, 720)
+  (pause, finish) = (tab.bounding_box("Pause"), tab.bounding_box("Finish"))
+  expect finish.y == pause.y and pause.x < finish.x < pause.x + pause.width + 10.0
+  tab.press("?")
+  expect tab.has_text(css("dialog dl"), "Finish the chosen map")
+  expect tab.texts(css("dialog kbd")).has("F")
+}
