@@ -94,7 +94,9 @@ pub fn Release.record(edit self, fates: [Fate]) {
   have_all_ended = @census.swinging == @census.caught
   @painted_at = if have_all_ended { @painted_at else (@clock + longest_flight) } else { none }
   @end = if @census.swinging == 0 { @painted_at } else { none }
-  if @tangle is none and (@census.swinging == 0 or @is_ripe()) {
+
+  // During a finish, the clock may be far ahead of a count.
+  if @tangle is none and (@census.swinging == 0 or (@is_ripe() and not @is_being_finished())) {
     @tangle = tangles.most_tangled(@square, fates)
   }
 }

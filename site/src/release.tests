@@ -133,3 +133,17 @@ test "a finish takes fewer steps in a frame while many bobs are swinging" {
     expect 0 < release.steps_due() - before < 10_000
   }
 }
+
+test "a count from partway through a finish doesn't decide where the tangle is" {
+  var release = Release(0, triangle(), square.whole_table)
+  var fates = List.filled_by(bob_count, k => Fate.settled(if random(k) < 0.5 { 0 } else { 1 }))
+  fates[0] = :roaming
+  release.begin_finish()
+  run_for(edit release, 2)
+  release.record(fates)
+  expect release.is_ripe() and release.tangle is none
+
+  run_for(edit release, 2)
+  release.record(fates)
+  expect release.tangle is not none
+}

@@ -113,3 +113,25 @@ test "switching the tour on chooses the map that it shows" {
   tour.switch(true, edit lesson)
   expect lesson.chosen().square == magnified(8.0)
 }
+
+test "after a finish the tour takes its whole rest, even if bobs are left or it had begun one" {
+  var tour = Tour(), lesson = Lesson(), fates = jumble(), frames_at_rest = 0
+  fates[0] = each(Fate.settled(0), Fate.caught, Fate.roaming)
+  tour.switch(true, edit lesson)
+  if each(false, true) {
+    while tour.rested < 4.0 {
+      lesson.advance(0.25)
+      tour.advance(0.25, edit lesson)
+    }
+  }
+
+  lesson.finish()
+  while lesson.latest.id == 0 {
+    lesson.advance(0.25)
+    lesson.record(0, fates)
+    if not lesson.latest.is_being_finished() { frames_at_rest += 1 }
+    tour.advance(0.25, edit lesson)
+  }
+
+  expect frames_at_rest == 18 and tour.is_on() and lesson.latest.square.magnification() == 8.0
+}

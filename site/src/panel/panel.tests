@@ -1,5 +1,7 @@
-import test_tabs { BrowserTab, css, open_tab, wait }
-import ../looking { are_about, click_at, look_after, open_without_tour, seen_at, tallies, verdicts }
+import test_tabs { BrowserTab, becomes_true, css, open_tab, wait }
+import ../looking {
+  are_about, click_at, look_after, open_page, open_without_tour, seen_at, tallies, verdicts,
+}
 
 with test_tabs
 
@@ -89,6 +91,15 @@ test "a change to the table during a finish starts a release at the usual pace" 
   tab.click("Finish")
   watch_the_finish(tab)
   expect are_about(tallies(tab), [0, 37_090, 32_655, 32_655, 102_400])
+}
+
+test "the tour goes on after a finish, and its next square swings at the usual pace" {
+  set_time_limit(20m)
+  tab = open_page()
+  tab.press("f")
+  expect becomes_true(12s, () => tab.texts(css(".levels button")) == ["×1", "×8"])
+  wait(3s)
+  expect tab.is_checked("Tour by itself") and tallies(tab)[0] == 102_400
 }
 
 test "Finish stands beside Pause, and the help lists its key" {

@@ -1,7 +1,7 @@
 import test_tabs { BoundingBox, BrowserTab, becomes_true, css, open_tab, wait }
 import ../looking {
-  are_about, caught, click_at, look_after, open_page, open_table, open_without_tour, point_to, seen_at, tallies,
-  verdicts,
+  are_about, caught, click_at, look_after, open_page, open_table, open_without_tour, point_to,
+  seen_at, tallies, verdicts,
 }
 
 with test_tabs
