@@ -1,6 +1,7 @@
 import test_tabs { BrowserTab, becomes_true, css, open_tab, wait }
 import ../looking {
-  are_about, click_at, look_after, open_page, open_without_tour, seen_at, tallies, verdicts,
+  are_about, caught, click_at, look_after, open_page, open_table, open_without_tour, seen_at,
+  tallies, verdicts, wide_triangle,
 }
 
 with test_tabs
@@ -100,6 +101,46 @@ test "the tour goes on after a finish, and its next square swings at the usual p
   expect becomes_true(12s, () => tab.texts(css(".levels button")) == ["×1", "×8"])
   wait(3s)
   expect tab.is_checked("Tour by itself") and tallies(tab)[0] == 102_400
+}
+
+test "a finish leaves only the caught bobs swinging, heaped in their hollow" {
+  set_time_limit(40m)
+  tab = open_table(wide_triangle)
+  tab.click("Finish")
+  watch_the_finish(tab)
+  expect are_about(tallies(tab), [21_334, 24_780, 28_143, 28_143, 102_400])
+  expect caught(tab) == some(tallies(tab)[0]) and tab.is_disabled("Finish")
+  expect seen_at(tab, 0.0, 0.0) == :pale and seen_at(tab, 0.0, 30.0) == :dark
+}
+
+test "a finish settles the bobs that would have dawdled for minutes" {
+  set_time_limit(40m)
+  tab = open_table([(-195, 0), (195, 0)])
+  tab.click("Finish")
+  watch_the_finish(tab)
+  expect are_about(tallies(tab), [0, 51_200, 51_200, 102_400]) and tab.is_disabled("Finish")
+}
+
+test "a finish ends in a hollow that's too shallow to tell, and assigns none of its bobs" {
+  set_time_limit(40m)
+  tab = open_table([(-197, 0), (197, 0)])
+  tab.click("Finish")
+  watch_the_finish(tab)
+  final = tallies(tab)
+  expect are_about(final, [34_148, 34_126, 34_126, 102_400]) and caught(tab) is none
+  wait(5s)
+  expect tallies(tab) == final and tab.is_disabled("Finish")
+}
+
+test "a finish goes on once a lost GPU is replaced" {
+  set_time_limit(20m)
+  tab = open_without_tour()
+  tab.click("Finish")
+  wait(750ms)
+  tab.lose_gpu(missing_for: 1s)
+  wait(2s)
+  watch_the_finish(tab)
+  expect has_the_first_maps_tallies(tab) and seen_at(tab, 40.0, -60.0) == :coral
 }
 
 test "Finish stands beside Pause, and the help lists its key" {
