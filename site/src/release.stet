@@ -22,7 +22,8 @@ const top_steps_per_second = 130.0
 // In steps, with a little to spare.
 const longest_flight = flight_seconds * top_steps_per_second + 2.0
 
-// A finish hurries the clock for at most this long, which leaves time for a last drop to land.
+// A finish is over in this long. Its hurry ends sooner, to leave time for a last drop to land.
+const finish_seconds = 5.0
 const hurry_seconds = 3.5
 const top_hurried_steps_per_second = 500_000.0
 
@@ -30,7 +31,8 @@ const top_hurried_steps_per_second = 500_000.0
 // no more steps than this, over all the bobs that are swinging.
 const most_bob_steps_a_frame = 1_000_000_000
 
-type Finish = unasked | asked(seconds_ago: F64)
+// A finish has fallen short if bobs are still finding their endings after it.
+type Finish = unasked | asked(seconds_ago: F64) | fell_short
 
 // `clock` counts steps of the pendulums, and runs on between them. Once every bob has settled or is
 // caught, the last drop lands when it reaches `painted_at`. It has no `end` until every bob has
@@ -89,11 +91,15 @@ pub fn Release.record(edit self, fates: [Fate]) {
   require fates.size == bob_count
   claim @census.is_count_of(fates) and @fates.value == fates
 
+  were_left = @census.swinging - @census.caught
   @fates = Frozen.of(fates.list())
   @census = Census.of(fates, @rig.layout.spots.size)
-  have_all_ended = @census.swinging == @census.caught
-  @painted_at = if have_all_ended { @painted_at else (@clock + longest_flight) } else { none }
+  left = @census.swinging - @census.caught
+  @painted_at = if left == 0 { @painted_at else (@clock + longest_flight) } else { none }
   @end = if @census.swinging == 0 { @painted_at } else { none }
+  if @finish is :asked(ago) and ago > finish_seconds and 0 < left < were_left {
+    @finish = :fell_short
+  }
 
   // During a finish, the clock may be far ahead of a count.
   if @tangle is none and (@census.swinging == 0 or (@is_ripe() and not @is_being_finished())) {
@@ -116,7 +122,7 @@ pub fn Release.is_ripe(self) -> Bool { @is_over() or @steps_due() >= ripe_step }
 // Whether a finish has ever been asked of it.
 pub fn Release.is_hurried(self) -> Bool { @finish != :unasked }
 
-pub fn Release.can_be_finished(self) -> Bool { not @is_hurried() and not @is_painted() }
+pub fn Release.can_be_finished(self) -> Bool { @finish is not :asked(_) and not @is_painted() }
 
 // Lets the cloth go, if it's still held, and hurries its clock from now on.
 pub fn Release.begin_finish(edit self) { (@finish, @held_for) = (:asked(0.0), hold_seconds) }
@@ -140,10 +146,8 @@ pub fn Release.advance(edit self, seconds: F64) {
   } else {
     @clock += @stride(seconds)
     if @end is some(last) { @clock = min(@clock, last) }
-    match @finish {
-      :unasked => @scouts.swing_to(@steps_due(), @rig.field)
-      :asked(ago) => @finish = :asked(ago + seconds)
-    }
+    if @finish is :asked(ago) { @finish = :asked(ago + seconds) }
+    if not @is_hurried() { @scouts.swing_to(@steps_due(), @rig.field) }
   }
 
   // The close-up widens as fast as the cloth does, but narrows slowly, so that it doesn't throb.

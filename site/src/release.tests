@@ -147,3 +147,20 @@ test "a count from partway through a finish doesn't decide where the tangle is" 
   release.record(fates)
   expect release.tangle is not none
 }
+
+test "a map can be finished again only if its bobs are still settling after the first finish" {
+  var release = Release(0, triangle(), square.whole_table)
+  release.begin_finish()
+  for (seconds, left) in [(2, 900), (2, 600), (2, 600)] {
+    run_for(edit release, seconds)
+    release.record(coral_but(left, :roaming))
+    expect not release.can_be_finished()
+  }
+
+  release.record(coral_but(599, :roaming))
+  expect release.can_be_finished() and not release.is_being_finished()
+  before = release.clock
+  release.begin_finish()
+  run_for(edit release, 4)
+  expect release.clock > before + 700_000.0 and not release.can_be_finished()
+}
