@@ -73,6 +73,17 @@ pub type Lesson {
       (old @earlier + [old @latest]).any(was => wider.is_same_as(was) and wider.has_figures_of(was))
     }
   }
+  // Only `finish` hurries a release, and a new one inherits no hurry.
+  claim every method except [finish] {
+    @latest.is_hurried() == (@latest.id == old @latest.id and old @latest.is_hurried())
+  }
+  claim every method except [finish] {
+    every wider in @earlier {
+      (old @earlier + [old @latest]).any(
+        was => wider.id == was.id and wider.is_hurried() == was.is_hurried()
+      )
+    }
+  }
   // The switch and the slip last through everything else.
   claim every method except [measure] { @is_measuring == old @is_measuring and @slip == old @slip }
 
@@ -97,6 +108,9 @@ pub fn Lesson.chosen(self) -> read Release {
 
 // Earlier releases swing on unseen, so that their maps are finished too.
 pub fn Lesson.advance(edit self, seconds: F64) {
+  claim @latest.has_kept_its_pace(old @latest, seconds)
+  claim every k, wider in @earlier { wider.has_kept_its_pace((old @earlier)[k], seconds) }
+
   if @is_sliding_magnet { return }
   if @camera_goal() is some(goal) { @camera.glide(goal, seconds) }
   @backdrop_light += (@wanted_backdrop_light() - @backdrop_light) * F32(min(seconds * 3.0, 1.0))
@@ -181,10 +195,35 @@ fn Lesson.start_over_on(edit self, take rig: Rig) {
 
 // Hurries the chosen map to its end, unless that's already under way or done.
 pub fn Lesson.finish(edit self) {
+  claim if old @chosen().can_be_finished() {
+    not @is_paused and every kept in @releases() {
+      if kept.id == @chosen_id { kept.is_hurried() and not kept.can_be_finished() }
+    }
+  } else {
+    identical(self, old self)
+  }
+
+  // It touches no other release, and leaves the view, the trace and the choice alone.
+  claim @latest.id == @chosen_id or identical(@latest, old @latest)
+  claim every k, wider in @earlier {
+    wider.id == @chosen_id or identical(wider, (old @earlier)[k])
+  }
+
+  claim identical(self, Lesson {
+    ..old self,
+    latest: @latest,
+    earlier: @earlier,
+    is_paused: @is_paused,
+  })
+
   if not @chosen().can_be_finished() { return }
   @is_paused = false
   if @latest.id == @chosen_id { @latest.begin_finish() }
-  for edit wider in @earlier {
+  for at, edit wider in @earlier {
+    invariant every done in @earlier[..at] {
+      if done.id == @chosen_id { done.is_hurried() and not done.can_be_finished() }
+    }
+
     if wider.id == @chosen_id { wider.begin_finish() }
   }
 }

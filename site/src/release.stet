@@ -59,6 +59,8 @@ pub type Release {
   claim @census.tallies.size == @rig.layout.spots.size
   // The clock never runs out on a bob that may yet settle.
   claim if @end is not none { @census.swinging == 0 }
+  // Only `begin_finish` hurries it, and nothing calls that off.
+  claim every method except [begin_finish] { @is_hurried() == old @is_hurried() }
   // It stays on the table where it was laid down.
   claim every method { @is_same_as(old self) }
 
@@ -71,8 +73,17 @@ pub spec fn Release.has_figures_of(self, other: Release) -> Bool {
   @census == other.census and identical(@fates, other.fates)
 }
 
+// Unless a finish was asked of this very release, a frame moves its clock by no more than 130 steps
+// a second, give or take rounding. A billion steps would take months.
+pub spec fn Release.has_kept_its_pace(self, before: Release, seconds: F64) -> Bool {
+  if not before.is_hurried() and 0.0 <= seconds <= 1.0 and 0.0 <= before.clock <= 1e9 {
+    not (@clock > before.clock + 130.0 * seconds + 0.001)
+  }
+}
+
 pub fn Release.new(id: Int, take rig: Rig, square: Square) -> Release {
   claim result.id == id and identical(result.rig, rig) and result.census.swinging == 102_400
+  claim result.can_be_finished() and not result.is_hurried()
   claim result.census.caught == 0 and result.fates.all(fate => fate == :roaming)
 
   Release {
@@ -125,7 +136,12 @@ pub fn Release.is_hurried(self) -> Bool { @finish != :unasked }
 pub fn Release.can_be_finished(self) -> Bool { @finish is not :asked(_) and not @is_painted() }
 
 // Lets the cloth go, if it's still held, and hurries its clock from now on.
-pub fn Release.begin_finish(edit self) { (@finish, @held_for) = (:asked(0.0), hold_seconds) }
+pub fn Release.begin_finish(edit self) {
+  claim @is_hurried() and not @can_be_finished()
+  claim @has_figures_of(old self) and identical(@clock, old @clock)
+
+  (@finish, @held_for) = (:asked(0.0), hold_seconds)
+}
 
 // Caught bobs never stop swinging, so they're hurried until the map is ripe, and they've gathered.
 // Some bobs never get an ending, so time can run out too. They then swing on at the usual pace.
@@ -135,11 +151,13 @@ pub fn Release.is_being_finished(self) -> Bool {
 
 // The most steps that a finish moves its clock by in one frame.
 pub fn Release.longest_stride(self) -> u32 {
+  claim result >= 200 and Int(result) * @census.swinging <= 1_000_000_000
+
   u32(most_bob_steps_a_frame / max(@census.swinging, 8000))
 }
 
 pub fn Release.advance(edit self, seconds: F64) {
-  claim @has_figures_of(old self)
+  claim @has_figures_of(old self) and @has_kept_its_pace(old self, seconds)
 
   if @held_for < hold_seconds {
     @held_for += seconds
