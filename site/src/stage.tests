@@ -105,3 +105,25 @@ test "the bobs keep up with a finish, so that they can be counted at every frame
 
   expect lesson.latest.steps_due() > 50_000
 }
+
+test "maps that are being finished at once are each counted as often as the chosen one" {
+  set_time_limit(2m)
+  var stage = Stage(), lesson = Lesson(), turns = [0, 0, 0, 0]
+  for width in [2.4, 1.2, 0.6] { lesson.release(Square { center: vec2(0.0, 0.0), width }) }
+  for seconds in [1.6, 0.5] { lesson.advance(seconds) }
+  for id in 0..2 {
+    lesson.choose(id)
+    lesson.finish()
+  }
+
+  lesson.choose(3)
+  for _ in 0..13 {
+    lesson.advance(0.05)
+    stage.catch_up(lesson)
+    release = stage.next_to_count(lesson) else panic("they've all moved")
+    expect stage.new_fates(release) is not none
+    turns[release.id] += 1
+  }
+
+  expect turns == [4, 4, 1, 4]
+}
