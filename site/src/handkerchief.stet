@@ -3,7 +3,7 @@ import gpu
 import graphics { Grid }
 import shading { Vec2, vec2 }
 import ./fate { Fate }
-import ./pendulum { Bob, Field }
+import ./pendulum { Bob, Field, steps_to_tell }
 import ./square { Square, bob_count, stitches_across }
 
 // A bob keeps its place in the grid wherever it swings, so that place is also its stitch on the
@@ -30,9 +30,9 @@ pub fn Handkerchief.swing_to(edit self, step: u32, field: Field) {
   @bobs.update((_, _, edit bob) => {
     if bob.fate is :settled(_) { return }
     local = field.local_copy()
-    for _ in 0..owed {
+    for taken in 0..owed by steps_to_tell {
       before = copy bob
-      bob.swing(local)
+      for _ in 0..min(owed - taken, steps_to_tell) { bob.swing(local) }
       if bob.has_stopped(before) { break }
     }
   })

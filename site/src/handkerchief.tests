@@ -51,3 +51,12 @@ test "each bob's fate is read back once, in rows" {
   expected[odd_row * 320 + odd_column] = :settled(2)
   expect cloth.fates().items() == expected
 }
+
+test "a long stride takes exactly its steps" {
+  set_time_limit(2m)
+  var cloth = Handkerchief(whole_table)
+  var alone = cloth.bobs.at(30, 200)
+  cloth.swing_to(203, triangle())
+  for _ in 0..203 { alone.swing(triangle()) }
+  expect cloth.bobs.at(30, 200) == alone and alone.steps == 203
+}

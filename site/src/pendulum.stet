@@ -16,8 +16,10 @@ const magnet_depth: F32 = 0.3
 const calm_speed: F32 = 0.5
 const calm_distance: F32 = 0.25
 
-// This is far less than the rounding in the magnets' pull, so it can't be the start of a slide.
-const least_change: F32 = 1e-12
+// A bob has stopped if this many steps change it by less than `least_change`. The mere rounding in
+// the magnets' pull would do far more, so it can't be starting to slide.
+pub const steps_to_tell = 200
+const least_change: F32 = 1e-10
 
 pub const least_friction = 10
 pub const most_friction = 30
@@ -204,7 +206,7 @@ pub fn Bob.swing(edit self, field: Field) {
   @steps = @steps +% 1
 }
 
-// Whether the step from `before` left it as it was, so that more steps would do the same.
+// Whether it's as it was `steps_to_tell` steps before, so that more steps would change nothing.
 pub fn Bob.has_stopped(self, before: Bob) -> Bool {
   @fate == before.fate
     and (@at - before.at).max_abs_component() < least_change

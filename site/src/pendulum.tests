@@ -275,9 +275,9 @@ test "a hollow is found even if the middle of the table slopes away from it" {
 // Swings a bob until it seems to have stopped, if it does within this many steps.
 fn stopped(start: Bob, field: Field, most_steps: Int) -> Bob? {
   var bob = start
-  for _ in 0..most_steps {
+  for _ in 0..most_steps by steps_to_tell {
     before = copy bob
-    bob.swing(field)
+    bob = swung(bob, field, steps_to_tell)
     if bob.has_stopped(before) { return bob }
   }
 
