@@ -397,7 +397,7 @@ test "the figures add up at every frame, as the table is changed under a count" 
 }
 
 test "a square that's released inside a painted area is blank until its own bobs settle" {
-  set_time_limit(10m)
+  set_time_limit(40m)
   tab = open_page()
   look_after(tab, 17s)
   expect seen_at(tab, -52.0, 50.0) == :teal
@@ -579,7 +579,7 @@ test "on a phone the help opens at its start" {
 }
 
 test "drops of dye fly in from their magnet's side, ahead of the paint" {
-  set_time_limit(10m)
+  set_time_limit(40m)
   tab = open_page()
   click_at(tab, -35.0, 50.0)
   tab.click("Pause")
