@@ -34,3 +34,29 @@ Both need a table whose middle is almost level, which no preset has.
    - With ×1 and ×8 finished, drop a ×64 square, and press *Release here* six seconds later. The view has pulled back by itself, so all three maps go, and the whole table starts again.
    - On Triangle at friction 25, that button shows as pressed. Pressing it sets the friction back to 15, and wipes the maps.
 3. **Should a held key repeat?** Holding P or M flips the pause or the switch at every repeat, so a long press ends on either.
+
+## 2027-01-08, a second look, away from Finish
+Places are as above. Besides the tests' tab, this ran the built page in Chromium on a real clock, at 1280 by 720. The GPU was still the software one.
+
+**Tried, and found right:**
+- A whole lap of the tour, measuring and finishing each map. None of the 15 had a bob left or a start Not known, and memory didn't grow.
+- Crashing the GPU's process while a count was being read. The figures held, and then went on.
+- Letting a magnet go over the panel, S and M while the help is open, and Ctrl+S and Ctrl+R.
+- The slips' chart in 17 window sizes, with each tool. It never covered the square or the inset.
+- Nine traces across a slip of 16 stitches, by the middle of two almost level tables. Each agreed with the paint, or said that it had given up.
+- In a throwaway model in C++, rounding moved no slip's share by more than 0.1 down to ×4,096 on Triangle. No preset left a bob unsettled, on the whole table at six frictions or in the middle at any zoom.
+
+### Bug
+**Zooming in on bobs that have gathered freezes the picture for minutes.**
+- Input: press Row, and pause once Swinging is about 70,000. With the focus on the table, press + eight times, which goes to ×256 on the middle magnet. Then press ×1.
+- Or, with nothing paused: drag the magnets to (0, −200), (173, 100) and (−173, 100), and press F. Once the map is finished, press + eight times, which goes to where the four arrows point.
+- Right answer: the view follows her at about its usual frame rate. SPEC.md and README.md invite her to zoom, and the arrows show her where. A finished Triangle at the same zoom drew eight frames a second on this machine.
+- What it did: on Row, a frame took 0.4 seconds before the zoom, and 44 to 57 seconds after it. After ×1 was pressed, the picture took 3 minutes 44 seconds to get back to its usual pace. On the second table a frame took 0.3 seconds at ×1, 1.2 at ×32 and about a minute at ×256, and was no quicker after four minutes.
+- A real GPU will take less time, and that wasn't measured. Here each frame took over a hundred times as long as usual.
+
+### For the owner to decide
+1. **Should *Release here* keep the maps after a slight zoom?** This adds to question 2 above, and here the view is where she put it.
+   - With ×1, ×8 and ×64 made, press ×1, scroll in one notch, and press R. All three maps go, and she gets the same 48 cm square again, and not a finer one.
+   - One notch and R on a finished ×8 map replaces it with a ×11 one. README.md only warns that a fresh square drops the maps that don't surround it, and this one does.
+2. **Should choosing a wider map show its own bobs?** Drop a ×8 square as the page opens, and press ×1. With the switch off, the tallies are ×1's, but the only cloth on the table is ×8's. The bobs that are being counted can't be seen.
+3. **Should the page say more when its GPU doesn't come back?** After a second crash, twelve seconds after the first, Chromium gave it no other in the half minute that was watched. It said "This page needs a browser that has WebGPU", in a browser that has it.
