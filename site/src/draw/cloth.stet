@@ -16,18 +16,26 @@ import ./specks
 // A spot is a bell curve that's cut off at this many standard deviations.
 const reach: F32 = 2.6
 
-// `across` and `down` are one standard deviation along each of its axes, in pixels.
-data Spot { center: Vec2, across: Vec2, down: Vec2 }
+// `across` and `down` are one standard deviation along each of its axes, in pixels. At its middle
+// it's as thick as this many `layers` of flat cloth.
+data Spot { across: Vec2, down: Vec2, layers: F32 }
+
+// What sizes the spots in one picture. In flat cloth, neighbors are `pitch` pixels apart.
+data Loom { pitch: F32 }
+
+fn Loom.new(lens: Lens, square: Square) -> Loom {
+  Loom { pitch: max(lens.span / stitches_across, F32(square.spacing()) * lens.scale) }
+}
 
 // The alpha of each pixel is how many layers of cloth lie there, and the rest is their summed
 // color.
 pub fn weave(edit frame: Frame, lens: Lens, bobs: Grid<Bob>, release: Release) -> Texture {
   ahead = release.steps_ahead()
-  pitch = max(lens.span / stitches_across, F32(release.square.spacing()) * lens.scale)
+  loom = Loom(lens, release.square)
 
   // The cloth is dimmed as it bunches up, or its folds would be lost in the glare.
   exposure = mix(1.4, 0.55, smoothstep(20, 120, F32(release.clock)))
-  thread = pitch * pitch * release.presence() * exposure
+  thread = release.presence() * exposure
   frame.render_to_texture(frame.width, frame.height, transparent, (edit pass) => {
     if release.census.swinging == 0 { return }
     pass.draw(
@@ -39,15 +47,13 @@ pub fn weave(edit frame: Frame, lens: Lens, bobs: Grid<Bob>, release: Release) -
         (column, row) = specks.stitch_of(vertex)
         bob = bobs.at(column, row)
         if bob.fate is :settled(_) { return none }
-        spot = spot_between(
-          lens.to_picture(bob.was_at(ahead)),
+        spot = loom.spot_between(
           stretch(bobs.at(column - 1, row), bob, bobs.at(column + 1, row)) * lens.scale,
           stretch(bobs.at(column, row - 1), bob, bobs.at(column, row + 1)) * lens.scale,
-          pitch,
         )
         offset = specks.corner_of(vertex) * reach
-        corner = spot.center + spot.across * offset.x + spot.down * offset.y
-        peak = tint(bob, column, row).opaque() * (thread / (5.3 * spot.across.cross(spot.down)))
+        corner = lens.to_picture(bob.was_at(ahead)) + spot.across * offset.x + spot.down * offset.y
+        peak = tint(bob, column, row).opaque() * (thread * spot.layers)
         (lens.to_clip(corner), (offset, peak))
       },
       (_, (offset, peak), _) => peak * bell(offset),
@@ -65,20 +71,20 @@ fn stretch(before: Bob, bob: Bob, after: Bob) -> Vec2 {
   if behind.length_squared() > beyond.length_squared() { behind } else { beyond }
 }
 
-// The spot for a bob whose neighbors are `warp` and `weft` away. In flat cloth both are `pitch`
-// long.
-fn spot_between(center: Vec2, warp: Vec2, weft: Vec2, pitch: F32) -> Spot {
-  strain = max(max(warp.length(), weft.length()), 5 * sqrt(abs(warp.cross(weft)))) / pitch
+// The spot for a bob whose neighbors are `warp` and `weft` away.
+fn Loom.spot_between(self, warp: Vec2, weft: Vec2) -> Spot {
+  strain = max(max(warp.length(), weft.length()), 5 * sqrt(abs(warp.cross(weft)))) / @pitch
   spread = 0.62 * smoothstep(44, 24, strain)
   (u, v) = (warp * spread, weft * spread)
 
   // These are the columns of the Cholesky factor of the spot's covariance. The blur that's added to
   // it keeps the thinnest spot from slipping between pixels.
-  blur = max(0.3, pitch * pitch * 0.05)
+  blur = max(0.3, @pitch * @pitch * 0.05)
   width = sqrt(u.x * u.x + v.x * v.x + blur)
   lean = (u.x * u.y + v.x * v.y) / width
   height = sqrt(max(u.y * u.y + v.y * v.y - lean * lean, 0) + blur)
-  Spot { center, across: vec2(width, lean), down: vec2(0, height) }
+  layers = @pitch * @pitch / (5.3 * width * height)
+  Spot { across: vec2(width, lean), down: vec2(0, height), layers }
 }
 
 // A bob soaks up a magnet's dye for as long as it lingers there.

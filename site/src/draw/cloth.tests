@@ -3,6 +3,8 @@ import ../looking {
   Shade, are_about, caught, look_after, open_page, open_table, seen_at, tallies, wide_triangle,
 }
 
+import ../square { whole_table }
+
 fn zoom_in(tab: BrowserTab, doublings: Int) {
   for _ in 0..doublings { tab.press_in(css("#table"), "+") }
 }
@@ -47,4 +49,42 @@ test "zooming in on caught bobs shows a small heap where the arrows point" with 
 
   // The hollow's floor is 0.19 mm below the table's middle.
   expect seen_at(tab, 0.0, 0.19 * 256.0) == :pale and seen_at(tab, 20.0, 69.0) == :pale
+}
+
+type Doublings = Int where 0 <= it <= 13
+
+// How far a neighbor is from a bob, from a sliver of a stitch to a thousand stitches.
+data Gap { across: i8, down: i8, halvings: Doublings }
+
+fn magnified(doublings: Doublings) -> Square {
+  Square { ..whole_table, width: whole_table.width / F64(2.pow(doublings)) }
+}
+
+// A bob's spot in the table's picture, in a 1280 by 720 window.
+fn spot_in(in_view: Square, square: Square, gaps: [Gap; 2]) -> Spot {
+  lens = Lens(in_view, vec2(960, 720))
+  stitch = F32(square.spacing()) * lens.scale
+  threads =
+    gaps.map(gap => vec2(F32(gap.across), F32(gap.down)) * (stitch * 8 / F32(2.pow(gap.halvings))))
+  Loom(lens, square).spot_between(threads[0], threads[1])
+}
+
+// A software GPU fills this many pixels for every bob in about the time of a frame at ×1.
+const affordable_pixels: F32 = 300
+
+test "at any other zoom than the table's or its square's, a bob is cheap to draw and is seen" (
+  gaps: [Gap; 2],
+) {
+  for fineness in 0..=12 {
+    square = magnified(fineness)
+    for zoom in 1..=13 {
+      if zoom == fineness { continue }
+      spot = spot_in(magnified(zoom), square, gaps)
+      expect spot.across.cross(spot.down) * 4 * reach * reach < affordable_pixels
+      expect spot.across.x > 0.5 and spot.down.y > 0.5
+
+      // From this close a bob may stand alone, so it can't be sheer.
+      if zoom >= fineness + 3 { expect spot.layers > 1 }
+    }
+  }
 }
