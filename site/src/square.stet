@@ -37,6 +37,12 @@ pub fn Square.contains(self, point: Point) -> Bool {
   (point - @center).max_abs_component() <= @width / 2.0
 }
 
+// How far apart two squares are, in size and place together. It's 1.0 if one is twice as wide as the
+// other, or is a whole width away.
+pub fn Square.remoteness(self, other: Square) -> F64 {
+  ((@width - other.width).abs() + (@center - other.center).length()) / min(@width, other.width)
+}
+
 // The nearest square that lies on the table and is at least `narrowest` wide.
 pub fn Square.fitted(self, narrowest: F64 = least_width) -> Square {
   width = @width.clamp(narrowest, whole_table.width)

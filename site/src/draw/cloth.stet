@@ -1,6 +1,7 @@
 // The swinging bobs, drawn as cloth. Each bob is a soft spot that stretches to meet its neighbors,
 // and always holds the same amount of thread. So the cloth turns sheer where it's stretched and
 // bright where it folds, and where neighbors have parted for good it frays into single specks.
+// A spot can only grow so far with the zoom, so from close by the cloth parts into its bobs.
 import graphics { Frame, Grid, RenderPass, Texture }
 import shading {
   Rgb, Rgba, Vec2, abs, exp, fract, gray, mix, rgb, smoothstep, sqrt, transparent, vec2,
@@ -10,28 +11,49 @@ import ../fate { steps_to_settle }
 import ../lens { Lens }
 import ../pendulum { Bob }
 import ../release { Release }
-import ../square { Square, stitches_across }
+import ../square { Square, stitches_across, whole_table }
 import ./specks
 
 // A spot is a bell curve that's cut off at this many standard deviations.
 const reach: F32 = 2.6
 
+// The variance of a spot that doesn't stretch at all, in square stitches.
+const speck_variance: F32 = 0.05
+
 // `across` and `down` are one standard deviation along each of its axes, in pixels. At its middle
 // it's as thick as this many `layers` of flat cloth.
 data Spot { across: Vec2, down: Vec2, layers: F32 }
 
-// What sizes the spots in one picture. In flat cloth, neighbors are `pitch` pixels apart.
-data Loom { pitch: F32 }
+// How strictly the spots' size is limited, from 0.0 to 1.0. The cloth is smooth in the whole
+// table's view and on its own square. Anywhere else, a heap of large spots could take minutes to
+// draw.
+pub fn graininess(in_view: Square, square: Square) -> F32 {
+  F32(min(min(in_view.remoteness(whole_table), in_view.remoteness(square)), 1.0))
+}
 
-fn Loom.new(lens: Lens, square: Square) -> Loom {
-  Loom { pitch: max(lens.span / stitches_across, F32(square.spacing()) * lens.scale) }
+// What sizes the spots in one picture. In flat cloth, neighbors are `pitch` pixels apart. A spot
+// stretches no further than it would for a neighbor that's `widest_gap` pixels away.
+data Loom { pitch: F32, widest_gap: F32 }
+
+fn Loom.new(lens: Lens, square: Square, grain: F32) -> Loom {
+  least_pitch = lens.span / stitches_across
+  Loom {
+    pitch: max(least_pitch, F32(square.spacing()) * lens.scale),
+    widest_gap: (least_pitch + 2) / max(grain, 1e-6),
+  }
 }
 
 // The alpha of each pixel is how many layers of cloth lie there, and the rest is their summed
-// color.
-pub fn weave(edit frame: Frame, lens: Lens, bobs: Grid<Bob>, release: Release) -> Texture {
+// color. `grain` is the picture's graininess.
+pub fn weave(
+  edit frame: Frame,
+  lens: Lens,
+  bobs: Grid<Bob>,
+  release: Release,
+  grain: F32,
+) -> Texture {
   ahead = release.steps_ahead()
-  loom = Loom(lens, release.square)
+  loom = Loom(lens, release.square, grain)
 
   // The cloth is dimmed as it bunches up, or its folds would be lost in the glare.
   exposure = mix(1.4, 0.55, smoothstep(20, 120, F32(release.clock)))
@@ -75,17 +97,22 @@ fn stretch(before: Bob, bob: Bob, after: Bob) -> Vec2 {
 fn Loom.spot_between(self, warp: Vec2, weft: Vec2) -> Spot {
   strain = max(max(warp.length(), weft.length()), 5 * sqrt(abs(warp.cross(weft)))) / @pitch
   spread = 0.62 * smoothstep(44, 24, strain)
-  (u, v) = (warp * spread, weft * spread)
+  (u, v) = (@shortened(warp) * spread, @shortened(weft) * spread)
 
   // These are the columns of the Cholesky factor of the spot's covariance. The blur that's added to
   // it keeps the thinnest spot from slipping between pixels.
-  blur = max(0.3, @pitch * @pitch * 0.05)
+  blur = max(0.3, min(@pitch, @widest_gap * 2).powi(2) * speck_variance)
   width = sqrt(u.x * u.x + v.x * v.x + blur)
   lean = (u.x * u.y + v.x * v.y) / width
   height = sqrt(max(u.y * u.y + v.y * v.y - lean * lean, 0) + blur)
-  layers = @pitch * @pitch / (5.3 * width * height)
+
+  // A spot that's kept small is no thicker than a frayed speck, or its color would be lost in
+  // glare.
+  layers = min(@pitch * @pitch / (width * height), 1 / speck_variance) / 5.3
   Spot { across: vec2(width, lean), down: vec2(0, height), layers }
 }
+
+fn Loom.shortened(self, gap: Vec2) -> Vec2 { gap * (@widest_gap / max(gap.length(), @widest_gap)) }
 
 // A bob soaks up a magnet's dye for as long as it lingers there.
 fn tint(bob: Bob, column: Int, row: Int) -> Rgb {

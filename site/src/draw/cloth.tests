@@ -26,11 +26,10 @@ test "zooming in on swinging bobs shows them one by one, with the paint between"
   for doublings in [5, 3] {
     zoom_in(tab, doublings)
     look_after(tab, 250ms)
-    seen = shades(tab, 11.0)
-    expect seen.count(shade => shade == :gold) > 40 and tallies(tab) == held
-    expect seen.any(shade => shade is :violet | :blue | :pale)
+    expect shades(tab, 11.0).any(shade => shade is :violet | :blue) and tallies(tab) == held
   }
 
+  expect shades(tab, 11.0).count(shade => shade == :gold) > 200
   tab.press("f")
   wait(5s)
   expect are_about(tallies(tab), [0, 19_430, 63_540, 19_430, 102_400])
@@ -66,7 +65,7 @@ fn spot_in(in_view: Square, square: Square, gaps: [Gap; 2]) -> Spot {
   stitch = F32(square.spacing()) * lens.scale
   threads =
     gaps.map(gap => vec2(F32(gap.across), F32(gap.down)) * (stitch * 8 / F32(2.pow(gap.halvings))))
-  Loom(lens, square).spot_between(threads[0], threads[1])
+  Loom(lens, square, graininess(in_view, square)).spot_between(threads[0], threads[1])
 }
 
 // A software GPU fills this many pixels for every bob in about the time of a frame at ×1.
@@ -87,4 +86,14 @@ test "at any other zoom than the table's or its square's, a bob is cheap to draw
       if zoom >= fineness + 3 { expect spot.layers > 1 }
     }
   }
+}
+
+test "stretched cloth is smooth in the whole table's view and on its own square, and nowhere far off" {
+  // The first is 16 stitches long, which is 32 pixels on the square.
+  gaps = [Gap { across: 2, down: 0, halvings: 0 }, Gap { across: 0, down: 0, halvings: 0 }]
+  square = magnified(3)
+  expect (spot_in(square, square, gaps).across.x - 20.1).abs() < 0.05
+  expect graininess(square, square) == 0 and graininess(whole_table, square) == 0
+  expect graininess(Square { ..square, width: 0.59 }, square) < 0.02
+  expect graininess(Square { ..square, center: vec2(1, 0).to_f64() }, square) == 1
 }

@@ -79,7 +79,8 @@ fn draw_scene(
     map.paint(edit frame, stage.bobs(release), release, field, lesson.slip_on(release))
   })
 
-  woven = cloth.weave(edit frame, lens, stage.bobs(front), front)
+  grain = cloth.graininess(in_view, front.square)
+  woven = cloth.weave(edit frame, lens, stage.bobs(front), front, grain)
   frame.render_to_screen(tabletop.felt, (edit pass) => {
     tabletop.draw(edit pass, lens, field)
     for k, release in shown {
@@ -100,11 +101,12 @@ fn draw_scene(
   })
 }
 
-// This leaves out the maps, which would flash by too fast to look at.
+// This leaves out the maps, which would flash by too fast to look at. It always frames the whole cloth,
+// so that needs no grain.
 fn draw_close_up(canvas: HTMLCanvasElement, stage: Stage, lesson: Lesson) {
   var frame = start_frame(canvas)
   (lens, field) = (lens_for(frame, lesson.latest.close_up()), lesson.field())
-  woven = cloth.weave(edit frame, lens, stage.bobs(lesson.latest), lesson.latest)
+  woven = cloth.weave(edit frame, lens, stage.bobs(lesson.latest), lesson.latest, 0)
   frame.render_to_screen(tabletop.felt, (edit pass) => {
     tabletop.draw(edit pass, lens, field)
     cloth.draw(edit pass, woven, lesson.latest.square)
