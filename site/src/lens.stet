@@ -22,6 +22,11 @@ pub fn Lens.to_clip(self, pixel: Vec2) -> Vec4 {
   vec4(pixel.x / @size.x * 2 - 1, 1 - pixel.y / @size.y * 2, 0.5, 1)
 }
 
+// Whether this square leaves no part of the picture uncovered.
+pub fn Lens.is_filled_by(self, square: Square) -> Bool {
+  [Vec2.zero(), @size].all(corner => square.contains(@to_table(corner).to_f64()))
+}
+
 // In pixels, as a magnet is drawn.
 pub fn Lens.magnet_radius(self) -> F32 { @span * 0.02 + 3 }
 

@@ -5,6 +5,7 @@ import graphics { Frame, RenderPass }
 import shading { vec2 }
 import ../lens { Lens }
 import ../lesson { Lesson }
+import ../release { Release }
 import ../square { Square, whole_table }
 import ../stage { Stage }
 import ./cloth
@@ -73,7 +74,7 @@ fn draw_scene(
 
   // Finer squares would hide part of a map that's being measured, so they're only outlined.
   front = if lesson.is_measuring { lesson.chosen() } else { lesson.latest }
-  shown = lesson.releases().filter(release => release.id <= front.id)
+  shown = uncovered(lesson.releases().filter(release => release.id <= front.id), lens)
   outlined = lesson.releases().filter(release => release.id > front.id)
   maps = shown.map(release => {
     map.paint(edit frame, stage.bobs(release), release, field, lesson.slip_on(release))
@@ -101,8 +102,14 @@ fn draw_scene(
   })
 }
 
-// This leaves out the maps, which would flash by too fast to look at. It always frames the whole cloth,
-// so that needs no grain.
+// A map that fills the picture hides the wider ones, each of which would be as slow to draw.
+fn uncovered(releases: [Release], lens: Lens) -> List<Release> {
+  lowest = releases.find_last_where(release => lens.is_filled_by(release.square)) else 0
+  releases[lowest..].list()
+}
+
+// This leaves out the maps, which would flash by too fast to look at. It always frames the whole
+// cloth, so that needs no grain.
 fn draw_close_up(canvas: HTMLCanvasElement, stage: Stage, lesson: Lesson) {
   var frame = start_frame(canvas)
   (lens, field) = (lens_for(frame, lesson.latest.close_up()), lesson.field())
