@@ -70,8 +70,13 @@ pub fn verdicts(tab: BrowserTab) -> List<Int> { tab.texts(css(".slips li b")).ma
 fn to_number(text: Text) -> Int { text.replace(",", "").to_int() else panic("not a number") }
 
 // The figure in the line about the caught bobs, if that's shown.
-pub fn caught(tab: BrowserTab) -> Int? {
-  (figure, _) = (try tab.texts(css(".tallies small")).first()).cut(' ')
+pub fn caught(tab: BrowserTab) -> Int? { figure_in_line(tab, "caught") }
+
+// The same, for the undecided ones.
+pub fn undecided(tab: BrowserTab) -> Int? { figure_in_line(tab, "undecided") }
+
+fn figure_in_line(tab: BrowserTab, word: Str) -> Int? {
+  (figure, _) = (try tab.texts(css(".tallies small", showing: word)).first()).cut(' ')
   to_number(figure)
 }
 

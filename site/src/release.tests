@@ -164,3 +164,11 @@ test "a map can be finished again only if its bobs are still settling after the 
   run_for(edit release, 4)
   expect release.clock > before + 700_000.0 and not release.can_be_finished()
 }
+
+test "a finish that settles no bob at all can be asked for again" {
+  var release = Release(0, triangle(), square.whole_table)
+  release.begin_finish()
+  run_for(edit release, 6)
+  release.record(coral_but(bob_count, :roaming))
+  expect release.can_be_finished()
+}

@@ -37,8 +37,8 @@ pub fn Square.contains(self, point: Point) -> Bool {
   (point - @center).max_abs_component() <= @width / 2.0
 }
 
-// How far apart two squares are, in size and place together. It's 1.0 if one is twice as wide as the
-// other, or is a whole width away.
+// How far apart two squares are, in size and place together. It's 1.0 if one is twice as wide as
+// the other, or is a whole width away.
 pub fn Square.remoteness(self, other: Square) -> F64 {
   ((@width - other.width).abs() + (@center - other.center).length()) / min(@width, other.width)
 }

@@ -1,7 +1,7 @@
 import test_tabs { BrowserTab, becomes_true, css, open_tab, wait }
 import ../looking {
   are_about, caught, click_at, look_after, open_page, open_table, open_without_tour, seen_at,
-  tallies, verdicts, wide_triangle,
+  tallies, undecided, verdicts, wide_triangle,
 }
 
 with test_tabs
@@ -130,6 +130,29 @@ test "a finish ends in a hollow that's too shallow to tell, and assigns none of 
   expect are_about(final, [34_148, 34_126, 34_126, 102_400]) and caught(tab) is none
   wait(5s)
   expect tallies(tab) == final and tab.is_disabled("Finish")
+}
+
+test "a finish that leaves bobs undecided says how many, and can be pressed again and again" {
+  set_time_limit(80m)
+  tab = open_table([(197, -148), (-197, 148), (-49, -183), (49, 183)])
+  tab.type("Friction", "30")
+  expect undecided(tab) is none
+  var left = List<Int>()
+  for _ in 0..3 {
+    tab.press("f")
+    expect tab.is_disabled("Finish") and undecided(tab) is none
+    wait(6s)
+    expect tab.is_enabled("Finish") and undecided(tab) == some(tallies(tab)[0])
+    left.push(tallies(tab)[0])
+  }
+
+  expect left[2] < left[0] and are_about(tallies(tab), [219, 8_782, 8_782, 42_310, 42_307, 102_400])
+
+  // The line is the chosen map's.
+  click_at(tab, 100.0, -50.0)
+  expect undecided(tab) is none
+  tab.click("×1")
+  expect tab.is_visible("{left[2]} of these are undecided, and may stay so.")
 }
 
 test "a finish goes on once a lost GPU is replaced" {
