@@ -59,6 +59,8 @@ pub type Release {
   claim @census.tallies.size == @rig.layout.spots.size
   // The clock never runs out on a bob that may yet settle.
   claim if @end is not none { @census.swinging == 0 }
+  // It's never taken for painted while a bob has no ending.
+  claim if @painted_at is not none { @census.caught == @census.swinging }
   // Only `begin_finish` hurries it, and nothing calls that off.
   claim every method except [begin_finish] { @is_hurried() == old @is_hurried() }
   // It stays on the table where it was laid down.
@@ -133,7 +135,12 @@ pub fn Release.is_ripe(self) -> Bool { @is_over() or @steps_due() >= ripe_step }
 // Whether a finish has ever been asked of it.
 pub fn Release.is_hurried(self) -> Bool { @finish != :unasked }
 
-pub fn Release.can_be_finished(self) -> Bool { @finish is not :asked(_) and not @is_painted() }
+pub fn Release.can_be_finished(self) -> Bool {
+  // It's refused only in the five seconds of a finish, or when the figures are final.
+  claim result or (@finish is :asked(ago) and ago < 5.0) or @census.caught == @census.swinging
+
+  @finish is not :asked(_) and not @is_painted()
+}
 
 // Lets the cloth go, if it's still held, and hurries its clock from now on.
 pub fn Release.begin_finish(edit self) {

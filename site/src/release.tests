@@ -172,3 +172,18 @@ test "a finish that settles no bob at all can be asked for again" {
   release.record(coral_but(bob_count, :roaming))
   expect release.can_be_finished()
 }
+
+test "whenever its bobs settle, each finish that leaves some lasts just five seconds" (
+  settling: [Bool; 18],
+) {
+  set_time_limit(2m)
+  var release = Release(0, triangle(), square.whole_table), left: Size = 19
+  for second, settles in settling {
+    if second % 6 == 0 { release.begin_finish() }
+    release.advance(1.0)
+    if settles { left -= 1 }
+    release.record(coral_but(left, :roaming))
+    is_up = second % 6 >= 4
+    expect release.can_be_finished() == is_up
+  }
+}
