@@ -47,5 +47,8 @@ pub fn Census.of(fates: [Fate], magnets: MagnetCount) -> Census {
   Census { released: fates.size, swinging, caught, tallies }
 }
 
+// How many bobs are neither settled nor caught.
+pub fn Census.undecided(self) -> Size { @swinging - @caught }
+
 // The share of the bobs that have settled, from 0.0 to 1.0.
 pub fn Census.settled_share(self) -> F64 { F64(@released - @swinging) / F64(max(@released, 1)) }

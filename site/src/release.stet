@@ -31,8 +31,7 @@ const top_hurried_steps_per_second = 500_000.0
 // no more steps than this, over all the bobs that are swinging.
 const most_bob_steps_a_frame = 1_000_000_000
 
-// A finish has fallen short if bobs are still finding their endings after it.
-type Finish = unasked | asked(seconds_ago: F64) | fell_short
+type Finish = unasked | asked(seconds_ago: F64)
 
 // `clock` counts steps of the pendulums, and runs on between them. Once every bob has settled or is
 // caught, the last drop lands when it reaches `painted_at`. It has no `end` until every bob has
@@ -104,15 +103,15 @@ pub fn Release.record(edit self, fates: [Fate]) {
   require fates.size == bob_count
   claim @census.is_count_of(fates) and @fates.value == fates
 
-  were_left = @census.swinging - @census.caught
   @fates = Frozen.of(fates.list())
   @census = Census.of(fates, @rig.layout.spots.size)
-  left = @census.swinging - @census.caught
-  @painted_at = if left == 0 { @painted_at else (@clock + longest_flight) } else { none }
-  @end = if @census.swinging == 0 { @painted_at } else { none }
-  if @finish is :asked(ago) and ago > finish_seconds and 0 < left < were_left {
-    @finish = :fell_short
+  @painted_at = if @census.undecided() == 0 {
+    @painted_at else (@clock + longest_flight)
+  } else {
+    none
   }
+
+  @end = if @census.swinging == 0 { @painted_at } else { none }
 
   // During a finish, the clock may be far ahead of a count.
   if @tangle is none and (@census.swinging == 0 or (@is_ripe() and not @is_being_finished())) {
@@ -139,7 +138,18 @@ pub fn Release.can_be_finished(self) -> Bool {
   // It's refused only in the five seconds of a finish, or when the figures are final.
   claim result or (@finish is :asked(ago) and ago < 5.0) or @census.caught == @census.swinging
 
-  @finish is not :asked(_) and not @is_painted()
+  not @is_within_a_finish() and not @is_painted()
+}
+
+// This lasts a little longer than the hurry does.
+fn Release.is_within_a_finish(self) -> Bool { @finish is :asked(ago) and ago < finish_seconds }
+
+// How many bobs still have no ending, once a finish is over. It's 0 before one and during one.
+pub fn Release.left_undecided(self) -> Size {
+  claim result
+    == if @is_hurried() and @can_be_finished() { @census.swinging - @census.caught } else { 0 }
+
+  if @is_hurried() and not @is_within_a_finish() { @census.undecided() } else { 0 }
 }
 
 // Lets the cloth go, if it's still held, and hurries its clock from now on.

@@ -121,7 +121,7 @@ test "a finish gives stragglers over an hour's steps, and then they go on at the
   before = release.steps_due()
   run_for(edit release, 10)
   expect 1299 <= release.steps_due() - before <= 1301
-  expect not release.is_over() and not release.can_be_finished()
+  expect not release.is_over() and release.can_be_finished()
 }
 
 test "a finish takes fewer steps in a frame while many bobs are swinging" {
@@ -148,21 +148,32 @@ test "a count from partway through a finish doesn't decide where the tangle is" 
   expect release.tangle is not none
 }
 
-test "a map can be finished again only if its bobs are still settling after the first finish" {
+test "a map can be finished again, from where it had got to, until no bob is undecided" {
   var release = Release(0, triangle(), square.whole_table)
   release.begin_finish()
-  for (seconds, left) in [(2, 900), (2, 600), (2, 600)] {
+  for (seconds, left) in [(2, 900), (2, 600)] {
     run_for(edit release, seconds)
     release.record(coral_but(left, :roaming))
     expect not release.can_be_finished()
   }
 
+  run_for(edit release, 2)
   release.record(coral_but(599, :roaming))
   expect release.can_be_finished() and not release.is_being_finished()
   before = release.clock
   release.begin_finish()
   run_for(edit release, 4)
   expect release.clock > before + 700_000.0 and not release.can_be_finished()
+
+  var fates = coral_but(599, :caught)
+  fates[0] = :lingering(0, 1)
+  release.record(fates)
+  run_for(edit release, 2)
+  expect release.left_undecided() == 1
+  release.record(coral_but(599, :caught))
+  expect release.left_undecided() == 0
+  run_for(edit release, 2)
+  expect not release.can_be_finished()
 }
 
 test "a finish that settles no bob at all can be asked for again" {
@@ -185,5 +196,6 @@ test "whenever its bobs settle, each finish that leaves some lasts just five sec
     release.record(coral_but(left, :roaming))
     is_up = second % 6 >= 4
     expect release.can_be_finished() == is_up
+    expect release.left_undecided() == (if is_up { left } else { 0 })
   }
 }

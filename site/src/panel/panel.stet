@@ -17,7 +17,11 @@ pub view Panel(edit lesson: Lesson, children: view()) {
       </p>
     </header>
     // With a key, the bars don't slide from one map's figures to another's.
-    <Tallies key={@lesson.chosen().id} census={@lesson.chosen().census}/>
+    <Tallies
+      key={@lesson.chosen().id}
+      census={@lesson.chosen().census}
+      undecided={@lesson.chosen().left_undecided()}
+    />
     <div class="row actions">
       <button class="primary" on.click={@lesson.release_in_view()}>"Release here"</button>
       <button on.click={@lesson.start_over()}>"Start over"</button>

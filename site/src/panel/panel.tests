@@ -129,7 +129,7 @@ test "a finish ends in a hollow that's too shallow to tell, and assigns none of 
   final = tallies(tab)
   expect are_about(final, [34_148, 34_126, 34_126, 102_400]) and caught(tab) is none
   wait(5s)
-  expect tallies(tab) == final and tab.is_disabled("Finish")
+  expect tallies(tab) == final and tab.is_enabled("Finish") and undecided(tab) == some(final[0])
 }
 
 test "a finish that leaves bobs undecided says how many, and can be pressed again and again" {

@@ -2,14 +2,14 @@
 import ../census { Census }
 import ../dyes { dyes }
 
-pub view Tallies(census: Census) {
+pub view Tallies(census: Census, undecided: Size) {
   <ul class="tallies" aria-label="Where the bobs are">
     <Tally
       name="Swinging"
       count={census.swinging}
       total={census.released}
       hex={0x9aa6cf}
-      note={caught_line(census.caught)}
+      notes={notes_on(census.caught, undecided)}
     />
     for magnet, count in census.tallies key magnet {
       dye = dyes[magnet]
@@ -19,24 +19,39 @@ pub view Tallies(census: Census) {
   </ul>
 }
 
-fn caught_line(caught: Size) -> Text? {
-  if caught == 0 { return none }
-  verb = if caught == 1 { "is" } else { "are" }
-  "{caught.with_commas()} of these {verb} caught between the magnets."
+// The lines under Swinging.
+fn notes_on(caught: Size, undecided: Size) -> List<Text> {
+  var notes = List<Text>()
+  if caught > 0 {
+    notes.push("{of_these_are(caught)} caught between the magnets.")
+  }
+
+  if undecided > 0 {
+    notes.push("{of_these_are(undecided)} undecided, and may stay so.")
+  }
+
+  notes
 }
 
-test caught_line {
-  0      => none
-  1      => some("1 of these is caught between the magnets.")
-  2      => some("2 of these are caught between the magnets.")
-  21_334 => some("21,334 of these are caught between the magnets.")
+fn of_these_are(count: Size) -> Text {
+  if count == 1 { "1 of these is" } else { "{count.with_commas()} of these are" }
 }
 
-view Tally(name: Str, count: Size, total: Size, hex: u32, note: Text? = none) {
+expect notes_on(0, 0).is_empty()
+expect notes_on(1, 0) == ["1 of these is caught between the magnets."]
+expect notes_on(2, 0) == ["2 of these are caught between the magnets."]
+expect notes_on(0, 1) == ["1 of these is undecided, and may stay so."]
+
+expect notes_on(21_334, 362) == [
+  "21,334 of these are caught between the magnets.",
+  "362 of these are undecided, and may stay so.",
+]
+
+view Tally(name: Str, count: Size, total: Size, hex: u32, notes: [Text] = []) {
   <li style.color="rgb({hex >> 16} {(hex >> 8) & 255} {hex & 255})">
     <span>"{name} "</span>
     <span class="bar"><i style.width="{100.0 * F64(count) / F64(max(total, 1))}%"></i></span>
     <b>{count.with_commas()}</b>
-    if note is some(words) { <small>{words}</small> }
+    for k, note in notes key k { <small>{note}</small> }
   </li>
 }
