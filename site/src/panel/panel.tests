@@ -175,3 +175,19 @@ test "Finish stands beside Pause, and the help lists its key" {
   expect tab.has_text(css("dialog dl"), "Finish the chosen map")
   expect tab.texts(css("dialog kbd")).has("F")
 }
+
+test "pressing the arrangement that shows as pressed changes nothing, unlike any other" {
+  set_time_limit(20m)
+  tab = open_without_tour()
+  tab.type("Friction", "25")
+  tab.press("f")
+  wait(5s)
+  click_at(tab, 162.96, -118.52)
+  expect tab.attribute("Triangle", "aria-pressed") == some("true")
+  tab.click("Triangle")
+  expect tab.is_visible("Friction 25") and tab.texts(css(".levels button")) == ["×1", "×8"]
+  tab.click("×1")
+  expect are_about(tallies(tab), [0, 35_796, 33_302, 33_302, 102_400])
+  for button in ["Cross", "Triangle"] { tab.click(button) }
+  expect tab.is_visible("Friction 15") and tab.texts(css(".levels button")) == ["×1"]
+}
