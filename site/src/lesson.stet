@@ -309,7 +309,19 @@ pub fn Lesson.slip_on(self, release: Release) -> Slip? {
 // A map is only true of the table that it was made on, so each of these starts over if it
 // changes anything.
 
-pub fn Lesson.arrange(edit self, preset: Preset) { @set_up(preset.layout(), preset.friction) }
+pub fn Lesson.is_arranged_as(self, preset: Preset) -> Bool { @layout() == preset.layout() }
+
+pub fn Lesson.arrange(edit self, preset: Preset) {
+  // The one that shows as pressed changes nothing, and any other brings its own friction.
+  claim @is_arranged_as(preset)
+  claim if old @is_arranged_as(preset) {
+    identical(self, old self)
+  } else {
+    @friction() == preset.friction
+  }
+
+  @set_up(preset.layout(), preset.friction)
+}
 
 pub fn Lesson.add_magnet(edit self) { @rearrange((edit layout) => layout.add()) }
 

@@ -45,7 +45,7 @@ pub view Setup(edit lesson: Lesson) {
     </div>
     <div class="segmented" role="group" aria-label="Arrangement">
       for preset in Preset.all {
-        <button aria-pressed={@layout == preset.layout()} on.click={@lesson.arrange(preset)}>
+        <button aria-pressed={@lesson.is_arranged_as(preset)} on.click={@lesson.arrange(preset)}>
           {preset.label}
         </button>
       }
