@@ -320,7 +320,7 @@ pub fn Lesson.arrange(edit self, preset: Preset) {
     @friction() == preset.friction
   }
 
-  @set_up(preset.layout(), preset.friction)
+  if not @is_arranged_as(preset) { @set_up(preset.layout(), preset.friction) }
 }
 
 pub fn Lesson.add_magnet(edit self) { @rearrange((edit layout) => layout.add()) }
@@ -347,6 +347,6 @@ fn Lesson.rearrange(edit self, change: fn(edit Layout)) {
   @set_up(changed, @friction())
 }
 
-fn Lesson.set_up(edit self, take layout: Layout, friction: Friction) {
+pub fn Lesson.set_up(edit self, take layout: Layout, friction: Friction) {
   if layout != @layout() or friction != @friction() { @start_over_on(Rig(layout, friction)) }
 }

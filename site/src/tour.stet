@@ -37,7 +37,7 @@ pub fn Tour.advance(edit self, seconds: F64, edit lesson: Lesson) {
     lesson.release(next)
   } else {
     @preset = Preset.all[(Int(@preset) + 1) % Preset.all.size]
-    lesson.arrange(@preset)
+    lesson.set_up(@preset.layout(), @preset.friction)
   }
 
   (@watching, @rested) = (lesson.latest.id, 0.0)

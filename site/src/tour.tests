@@ -135,3 +135,11 @@ test "after a finish the tour takes its whole rest, even if bobs are left or it 
 
   expect frames_at_rest == 18 and tour.is_on() and lesson.latest.square.magnification() == 8.0
 }
+
+test "the tour's next arrangement brings its own friction, even if its magnets are already there" {
+  var tour = Tour(), lesson = Lesson()
+  lesson.set_up(Preset.cross.layout(), 25)
+  tour.switch(true, edit lesson)
+  finish(edit tour, edit lesson, List.filled(102_400, Fate.settled(0)))
+  expect lesson.is_arranged_as(:cross) and lesson.friction() == 20
+}
