@@ -1,0 +1,54 @@
+import test_tabs { BrowserTab, css, wait }
+import ../looking { are_about, click_at, open_without_tour, point_to, tallies }
+
+with test_tabs
+
+fn levels(tab: BrowserTab) -> List<Text> { tab.texts(css(".levels button")) }
+
+// Finishes the whole table's map and a ×8 one, and lets the view arrive there.
+fn open_two_maps() -> BrowserTab {
+  tab = open_without_tour()
+  tab.press("f")
+  click_at(tab, 162.96, -118.52)
+  tab.press("f")
+  wait(5s)
+  tab
+}
+
+fn scroll_in(tab: BrowserTab) {
+  point_to(tab, 0.0, 0.0)
+  tab.scroll_by(css("#table"), 0.0, -100.0)
+}
+
+test "Release here drops the same square again while the view has pulled back to follow it" {
+  set_time_limit(20m)
+  tab = open_two_maps()
+  click_at(tab, 50.0, 50.0)
+  wait(6s)
+  expect tab.has_text(css("#caption"), "Riding along")
+  tab.click("Release here")
+  expect levels(tab) == ["×1", "×8", "×64"] and tallies(tab)[0] == 102_400
+  expect tab.attribute("×64", "aria-pressed") == some("true")
+  tab.click("×8")
+  expect are_about(tallies(tab), [0, 24_388, 46_450, 31_562, 102_400])
+}
+
+test "R keeps a map that's slightly zoomed in on, and drops a square half as wide" {
+  set_time_limit(20m)
+  tab = open_two_maps()
+  scroll_in(tab)
+  tab.press("r")
+  expect levels(tab) == ["×1", "×8", "×16"] and tab.has_text(css("#scale"), "3.0 cm wide")
+
+  tab.click("×1")
+  wait(5s)
+  scroll_in(tab)
+  tab.press("r")
+  expect levels(tab) == ["×1", "×2"] and tab.has_text(css("#scale"), "24 cm wide")
+
+  tab.click("×1")
+  expect are_about(tallies(tab), [0, 33_800, 34_300, 34_300, 102_400])
+  wait(5s)
+  tab.press("r")
+  expect levels(tab) == ["×1"] and tallies(tab)[0] == 102_400
+}
