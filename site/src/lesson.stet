@@ -181,7 +181,20 @@ fn Lesson.watch_afresh(edit self) {
   (@aim, @is_paused, @pair) = (:following, false, none)
 }
 
-pub fn Lesson.release_in_view(edit self) { @release(@camera.in_view) }
+pub fn Lesson.release_in_view(edit self) {
+  // It keeps every wider map around the fresh square, unless that's within a doubling of ×4,096.
+  claim every was in old @releases() {
+    if was.square.width > @latest.square.width and was.square.contains(@latest.square.center) {
+      @earlier.any(kept => identical(kept, was)) or @latest.square.width < 4.8 / 2048.0
+    }
+  }
+
+  // Where the view has gone by itself makes no difference.
+  claim if old @aim == :following { identical(@latest.square, old @latest.square) }
+  claim @latest.id > old @latest.id
+
+  @release(@camera.in_view)
+}
 
 pub fn Lesson.start_over(edit self) { @start_over_on(@latest.rig) }
 

@@ -213,3 +213,43 @@ test "a trace goes on at its own pace during a finish" {
   expect lesson.pair is not none and lesson.pair == unhurried.pair and lesson.tool == :pair
   expect lesson.seconds_traced == unhurried.seconds_traced
 }
+
+type Gesture = scroll(notches: i8) | pan(shift: i8) | click | visit(nth: u8) | watch | release_here
+
+test "however she got there, Release here keeps the maps around the view, and no finer ones" (
+  gestures: [Gesture; 12],
+) {
+  set_time_limit(5m)
+  var lesson = Lesson()
+  for gesture in gestures {
+    (seen, maps) = (lesson.camera.in_view, lesson.releases())
+    match gesture {
+      :scroll(notches) =>
+        lesson.drag_view(Point.zero(), seen.center, (F64(notches % 8) * 0.3).exp())
+      :pan(shift) =>
+        lesson.drag_view(vec2(F32(shift), 0).to_f64() * (seen.width / 100.0), seen.center, 1.0)
+      :click => lesson.release(lesson.square_at(seen.center))
+      :visit(nth) => lesson.choose(maps[Int(nth) % maps.size].id)
+      :watch => run_for(edit lesson, 4)
+      :release_here => check_release_here(edit lesson)
+    }
+  }
+
+  check_release_here(edit lesson)
+}
+
+fn check_release_here(edit lesson: Lesson) {
+  meant = if lesson.aim == :following { lesson.latest.square } else { lesson.camera.in_view }
+  before = lesson.releases()
+  lesson.release_in_view()
+  fresh = lesson.latest.square
+  expect fresh.contains(meant.center) and meant.width / 2.0 <= fresh.width <= meant.width * 2.0
+  for was in before {
+    is_kept = lesson.earlier.any(kept => kept.id == was.id)
+    is_around = was.square.width > meant.width * 1.01 and was.square.contains(meant.center)
+    if is_around and was.square.magnification() <= 2048.0 { expect is_kept }
+    if was.square.width <= fresh.width or not was.square.contains(fresh.center) {
+      expect not is_kept
+    }
+  }
+}
