@@ -9,7 +9,7 @@ import ./presets { Preset }
 import ./release { Release }
 import ./rig { Rig }
 import ./slip { Slip }
-import ./square { Point, Square, whole_table }
+import ./square { Point, Square, least_width, whole_table }
 import ./tool { Tool }
 
 // A click releases a square that's this many times narrower than the view.
@@ -58,7 +58,7 @@ pub type Lesson {
     identical(@latest.rig, old @latest.rig) or (@earlier.is_empty() and @pair is none)
   }
   // The maps are never lost unless the table has changed, or a release was asked for.
-  claim every method except [release, release_in_view, start_over, start_over_on] {
+  claim every method except [release, release_in_view, lay_down, start_over, start_over_on] {
     if @latest.rig.layout == old @latest.rig.layout
         and @latest.rig.friction == old @latest.rig.friction {
       @latest.id == old @latest.id and @earlier.size == old @earlier.size
@@ -165,11 +165,12 @@ spec fn has_taken_in(before: Release, after: Release, release_id: Int, fates: [F
 pub fn Lesson.release(edit self, wanted: Square) {
   fitted = wanted.fitted()
   fresh = if fitted.magnification() < 1.5 { whole_table } else { fitted }
-  @watch_afresh()
-  @earlier = @releases().filter(wider => {
-    wider.square.width >= fresh.width * 1.5 and wider.square.contains(fresh.center)
-  })
+  @lay_down(fresh, wider => wider.width >= fresh.width * 1.5 and wider.contains(fresh.center))
+}
 
+fn Lesson.lay_down(edit self, fresh: Square, is_kept: fn(Square) -> Bool) {
+  @watch_afresh()
+  @earlier = @releases().filter(wider => is_kept(wider.square))
   @latest = Release(@latest.id + 1, @latest.rig, fresh)
   @chosen_id = @latest.id
 }
@@ -193,7 +194,27 @@ pub fn Lesson.release_in_view(edit self) {
   claim if old @aim == :following { identical(@latest.square, old @latest.square) }
   claim @latest.id > old @latest.id
 
-  @release(@camera.in_view)
+  if @square_here() is some(fresh) {
+    @lay_down(fresh, wider => wider.is_around(fresh))
+  } else {
+    @release(@camera.in_view)
+  }
+}
+
+// The square that's being followed or looked at, or else one that's clearly finer than the map
+// under the view. It's none if that map is too fine to be halved.
+fn Lesson.square_here(self) -> Square? {
+  if @aim == :following { return @latest.square }
+  (seen, releases) = (@camera.in_view, @releases())
+
+  // Zooming in and out again can leave the view a fraction of a pixel off its map.
+  if releases.last_where(one => one.square.remoteness(seen) < 1e-3) is some(same) {
+    return same.square
+  }
+
+  under = releases.last_where(one => one.square.is_around(seen)) else return whole_table
+  if under.square.width < least_width * 2.0 { return none }
+  Square { center: seen.center, width: min(seen.width, under.square.width / 2.0) }.fitted()
 }
 
 pub fn Lesson.start_over(edit self) { @start_over_on(@latest.rig) }

@@ -253,3 +253,25 @@ fn check_release_here(edit lesson: Lesson) {
     }
   }
 }
+
+// The maps' magnifications after Release here, with these maps and this view about one middle.
+fn after_release_here(maps: [F64], zoom: F64) -> List<Int> {
+  var lesson = Lesson()
+  for times in maps { lesson.release(patch(0, 4.8 / times)) }
+  lesson.drag_view(Point.zero(), Point.zero(), zoom)
+  lesson.release_in_view()
+  lesson.releases().map(one => one.square.magnification().round().to_int_clamped())
+}
+
+test "Release here covers the view, but with no more than half the width of the map under it" {
+  expect after_release_here([8.0], 1.0) == [1]
+  expect after_release_here([8.0], 1.01) == [1, 2]
+  expect after_release_here([8.0], 6.0) == [1, 6]
+  expect after_release_here([8.0], 8.000001) == [1, 8]
+  expect after_release_here([8.0], 11.0) == [1, 8, 16]
+  expect after_release_here([8.0], 20.0) == [1, 8, 20]
+  expect after_release_here([8.0, 13.0], 11.0) == [1, 8, 13, 16]
+  expect after_release_here([2048.0], 2500.0) == [1, 2048, 4096]
+  expect after_release_here([3000.0], 3500.0) == [1, 3500]
+  expect after_release_here([4096.0], 8192.0) == [1, 4096]
+}

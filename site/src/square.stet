@@ -37,6 +37,11 @@ pub fn Square.contains(self, point: Point) -> Bool {
   (point - @center).max_abs_component() <= @width / 2.0
 }
 
+// Whether it's wider than the other, and holds that one's middle.
+pub fn Square.is_around(self, other: Square) -> Bool {
+  @width > other.width and @contains(other.center)
+}
+
 // How far apart two squares are, in size and place together. It's 1.0 if one is twice as wide as
 // the other, or is a whole width away.
 pub fn Square.remoteness(self, other: Square) -> F64 {
