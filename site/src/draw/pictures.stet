@@ -31,6 +31,10 @@ pub fn Inset.in_view(self, lesson: Lesson) -> Square {
 }
 
 pub fn draw_table(canvas: HTMLCanvasElement, stage: Stage, lesson: Lesson, offered: Square?) {
+  // No cloth or drops are drawn but those of the map whose tallies are shown.
+  claim before cloth.weave(release: drawn) { drawn.id == lesson.chosen().id }
+  claim before map.draw_drops(release: drawn) { drawn.id == lesson.chosen().id }
+
   draw_scene(
     canvas,
     stage,
@@ -45,6 +49,10 @@ pub fn draw_table(canvas: HTMLCanvasElement, stage: Stage, lesson: Lesson, offer
 }
 
 pub fn draw_inset(canvas: HTMLCanvasElement, stage: Stage, lesson: Lesson) {
+  // No cloth or drops are drawn but those of the map whose tallies are shown.
+  claim before cloth.weave(release: drawn) { drawn.id == lesson.chosen().id }
+  claim before map.draw_drops(release: drawn) { drawn.id == lesson.chosen().id }
+
   inset = inset_for(lesson) else return
   backdrop_light: F32 = if lesson.pair is none { 0.5 } else { 1 }
   match inset {
