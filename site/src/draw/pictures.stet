@@ -27,7 +27,7 @@ pub fn inset_for(lesson: Lesson) -> Inset? {
 }
 
 pub fn Inset.in_view(self, lesson: Lesson) -> Square {
-  if self == :close_up { lesson.latest.close_up() } else { whole_table }
+  if self == :close_up { lesson.chosen().close_up() } else { whole_table }
 }
 
 pub fn draw_table(canvas: HTMLCanvasElement, stage: Stage, lesson: Lesson, offered: Square?) {
@@ -79,17 +79,18 @@ fn draw_scene(
 ) {
   var frame = start_frame(canvas)
   (lens, field) = (lens_for(frame, in_view), lesson.field())
+  chosen = lesson.chosen()
 
   // Finer squares would hide part of a map that's being measured, so they're only outlined.
-  front = if lesson.is_measuring { lesson.chosen() } else { lesson.latest }
+  front = if lesson.is_measuring { chosen } else { lesson.latest }
   shown = uncovered(lesson.releases().filter(release => release.id <= front.id), lens)
   outlined = lesson.releases().filter(release => release.id > front.id)
   maps = shown.map(release => {
     map.paint(edit frame, stage.bobs(release), release, field, lesson.slip_on(release))
   })
 
-  grain = cloth.graininess(in_view, front.square)
-  woven = cloth.weave(edit frame, lens, stage.bobs(front), front, grain)
+  grain = cloth.graininess(in_view, chosen.square)
+  woven = cloth.weave(edit frame, lens, stage.bobs(chosen), chosen, grain)
   frame.render_to_screen(tabletop.felt, (edit pass) => {
     tabletop.draw(edit pass, lens, field)
     for k, release in shown {
@@ -97,13 +98,11 @@ fn draw_scene(
       map.draw(edit pass, lens, release.square, maps[k], light)
     }
 
-    cloth.draw(edit pass, woven, front.square)
-    map.draw_drops(edit pass, lens, stage.bobs(front), front, field, lesson.slip_on(front))
+    cloth.draw(edit pass, woven, chosen.square)
+    map.draw_drops(edit pass, lens, stage.bobs(chosen), chosen, field, lesson.slip_on(chosen))
     for release in outlined { marks.draw_frame(edit pass, lens, release.square) }
     if lesson.pair is some(pair) { traces.draw(edit pass, lens, pair, lesson.seconds_traced) }
-    if lesson.chosen().gathering_place() is some(place) {
-      marks.draw_arrows(edit pass, lens, place)
-    }
+    if chosen.gathering_place() is some(place) { marks.draw_arrows(edit pass, lens, place) }
 
     tabletop.draw_magnets(edit pass, lens, field)
     mark(edit pass, lens)
@@ -120,11 +119,12 @@ fn uncovered(releases: [Release], lens: Lens) -> List<Release> {
 // cloth, so that needs no grain.
 fn draw_close_up(canvas: HTMLCanvasElement, stage: Stage, lesson: Lesson) {
   var frame = start_frame(canvas)
-  (lens, field) = (lens_for(frame, lesson.latest.close_up()), lesson.field())
-  woven = cloth.weave(edit frame, lens, stage.bobs(lesson.latest), lesson.latest, 0)
+  chosen = lesson.chosen()
+  (lens, field) = (lens_for(frame, chosen.close_up()), lesson.field())
+  woven = cloth.weave(edit frame, lens, stage.bobs(chosen), chosen, 0)
   frame.render_to_screen(tabletop.felt, (edit pass) => {
     tabletop.draw(edit pass, lens, field)
-    cloth.draw(edit pass, woven, lesson.latest.square)
+    cloth.draw(edit pass, woven, chosen.square)
     tabletop.draw_magnets(edit pass, lens, field)
   })
 }
