@@ -22,7 +22,8 @@ pub view Help(on.close) {
         "out is caught: it can never settle, so it paints nothing and still counts as swinging. "
         "The line under Swinging says how many are caught, and four arrows point to where they "
         "gather. When the two figures match, the map is finished. In a very shallow hollow there’s "
-        "no telling, so those bobs aren’t counted as caught."
+        "no telling, so those bobs aren’t counted as caught. If Finish leaves any bobs undecided, "
+        "another line says how many, and you can press it again."
       </p>
       <p>
         "“Measure a slip” compares each start with its partners, which lie one slip to its right, to "
