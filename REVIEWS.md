@@ -1,5 +1,7 @@
 # Reviews
 
+The three bugs below have since been fixed, and the questions on undecided bobs, Release here, a pressed arrangement and the chosen map's cloth are settled. README.md says what holds today.
+
 ## 2027-01-08, after the Finish ticket
 Places are in mm, with y downward. All that's reported was seen on the page, in Chromium's software GPU at four frames a second, unless it's credited to *the model*. That was a throwaway copy of the physics in C, whose tallies matched the page's exactly on the two tables where both were run to the end. No real GPU was at hand.
 
