@@ -206,6 +206,10 @@ test "the line and the mark are the chosen map's" {
   tab = open_table(wide_triangle)
   expect becomes_true(20s, () => caught(tab) is not none)
 
+  // Until its bobs have gathered, this map's cloth fills the gaps between the arrows.
+  tab.press("f")
+  wait(5s)
+
   // This square is beside Gold, and none of its bobs is caught.
   click_at(tab, 173.0, 140.0)
   tab.click("Pause")
