@@ -1,9 +1,6 @@
 import ./census { Census }
-import ./pendulum { usual_friction }
-import ./presets { Preset }
+import ./samples { triangle }
 import ./square { whole_table }
-
-fn triangle() -> Field { Field(Preset.triangle.layout(), usual_friction) }
 
 test "bobs are laid down at rest on their starting points" {
   patch = Square { center: vec2(1, -2).to_f64(), width: 0.5 }
@@ -25,8 +22,8 @@ test "neighbors start apart even in the narrowest square, at the table's edge" {
 test "each bob swings just as it would alone" {
   var cloth = Handkerchief(whole_table)
   var alone = cloth.bobs.at(30, 200)
-  for step in [2, 5, 3] { cloth.swing_to(u32(step), triangle()) }
-  for _ in 0..5 { alone.swing(triangle()) }
+  for step in [2, 5, 3] { cloth.swing_to(u32(step), triangle().field) }
+  for _ in 0..5 { alone.swing(triangle().field) }
   expect cloth.bobs.at(30, 200) == alone
   expect Census.of(cloth.fates().items(), 3) == Census.all_swinging(102_400, 3)
 }
@@ -34,9 +31,9 @@ test "each bob swings just as it would alone" {
 test "a cloth that lies on a magnet settles on its 75th step, however the steps are dealt out" {
   set_time_limit(2m)
   var cloth = Handkerchief(Square { center: vec2(0.85, 0.49).to_f64(), width: 0.02 })
-  for step in [1, 1, 40, 74] { cloth.swing_to(u32(step), triangle()) }
+  for step in [1, 1, 40, 74] { cloth.swing_to(u32(step), triangle().field) }
   expect cloth.fates().items().all(one => one == :lingering(1, 74))
-  cloth.swing_to(75, triangle())
+  cloth.swing_to(75, triangle().field)
   expect cloth.fates().items().all(one => one == :settled(1))
 }
 
@@ -56,7 +53,7 @@ test "a long stride takes exactly its steps" {
   set_time_limit(2m)
   var cloth = Handkerchief(whole_table)
   var alone = cloth.bobs.at(30, 200)
-  cloth.swing_to(203, triangle())
-  for _ in 0..203 { alone.swing(triangle()) }
+  cloth.swing_to(203, triangle().field)
+  for _ in 0..203 { alone.swing(triangle().field) }
   expect cloth.bobs.at(30, 200) == alone and alone.steps == 203
 }

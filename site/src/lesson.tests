@@ -1,4 +1,5 @@
 import shading { vec2 }
+import ./samples { magnified, patch }
 
 fn run_for(edit lesson: Lesson, seconds: Int) {
   for _ in 0..seconds * 50 { lesson.advance(0.02) }
@@ -40,11 +41,9 @@ test "any change to the table starts the count again" {
   expect lesson.latest.id != 0 and lesson.latest.census.swinging == 102_400
 }
 
-fn patch(x: F32, width: F64) -> Square { Square { center: vec2(x, 0).to_f64(), width } }
-
 test "a fresh square keeps just the maps that surround it" {
   var lesson = Lesson()
-  for fresh in [patch(1, 0.6), patch(1.1, 0.1), patch(1.1, 0.01), patch(1.25, 0.02)] {
+  for fresh in [patch(0.6, x: 1.0), patch(0.1, x: 1.1), patch(0.01, x: 1.1), patch(0.02, x: 1.25)] {
     lesson.release(fresh)
   }
 
@@ -55,7 +54,7 @@ test "a fresh square keeps just the maps that surround it" {
 
 test "an earlier release swings on" {
   var lesson = Lesson()
-  lesson.release(patch(1, 0.6))
+  lesson.release(patch(0.6, x: 1.0))
   run_for(edit lesson, 3)
   expect lesson.earlier[0].clock > 0.0
 }
@@ -75,7 +74,7 @@ test "the magnets and the friction are each kept when the other changes, or a sq
   lesson.arrange(:row)
   lesson.set_friction(25)
   lesson.remove_magnet()
-  lesson.release(patch(1, 0.6))
+  lesson.release(patch(0.6, x: 1.0))
   lesson.start_over()
   field = lesson.field()
   expect field.count == 2 and field.magnets[..2] == [vec2(-1.2, 0), vec2(0, 0)]
@@ -84,7 +83,7 @@ test "the magnets and the friction are each kept when the other changes, or a sq
 
 test "the maps are kept if the table is set up just as it was" {
   var lesson = Lesson()
-  lesson.release(patch(1, 0.6))
+  lesson.release(patch(0.6, x: 1.0))
   before = lesson.releases()
   match each(0..3) {
     0 => lesson.arrange(:triangle)
@@ -97,23 +96,23 @@ test "the maps are kept if the table is set up just as it was" {
 
 test "a map stays chosen while the view moves, until there's a fresh release" {
   var lesson = Lesson()
-  lesson.release(patch(1, 0.6))
-  expect lesson.chosen().square == patch(1, 0.6)
+  lesson.release(patch(0.6, x: 1.0))
+  expect lesson.chosen().square == patch(0.6, x: 1.0)
   lesson.choose(0)
   run_for(edit lesson, 3)
   expect lesson.chosen().square == whole_table and lesson.camera.in_view == whole_table
-  lesson.drag_view(Point.zero(), patch(1, 0.6).center, 8.0)
+  lesson.drag_view(Point.zero(), patch(0.6, x: 1.0).center, 8.0)
   expect lesson.chosen().square == whole_table
 
-  lesson.release(patch(-1, 0.6))
+  lesson.release(patch(0.6, x: -1.0))
   lesson.choose(1)  // That one has just been dropped.
-  expect lesson.chosen().square == patch(-1, 0.6)
+  expect lesson.chosen().square == patch(0.6, x: -1.0)
 }
 
 test "a count goes to its own map, whichever is chosen when it arrives" {
   var lesson = Lesson()
-  lesson.release(patch(1, 0.6))
-  lesson.release(patch(1, 0.1))
+  lesson.release(patch(0.6, x: 1.0))
+  lesson.release(patch(0.1, x: 1.0))
   counted = each(0..3)
   lesson.choose(each(0..3))
   lesson.record(counted, all_at_gold())
@@ -129,11 +128,11 @@ fn gap_in_mm(lesson: Lesson) -> Text? {
 
 test "a trace uses the slip inside the chosen square, and neighbors anywhere else" {
   var lesson = Lesson()
-  lesson.release(patch(1, 0.6))
+  lesson.release(patch(0.6, x: 1.0))
   lesson.measure(true, :four)
-  lesson.trace_pair(patch(-1, 0.6).center)
+  lesson.trace_pair(patch(0.6, x: -1.0).center)
   expect gap_in_mm(lesson) == some("1.50")
-  lesson.trace_pair(patch(1, 0.6).center)
+  lesson.trace_pair(patch(0.6, x: 1.0).center)
   expect gap_in_mm(lesson) == some("0.75")
   lesson.choose(0)
   expect gap_in_mm(lesson) == some("6.00")
@@ -145,7 +144,7 @@ fn clocks(lesson: Lesson) -> List<F64> { lesson.releases().map(one => one.clock)
 
 test "a finish hurries the map that it was asked for, whichever is chosen next, and no other" {
   var lesson = Lesson()
-  for width in [0.6, 0.1] { lesson.release(patch(1, width)) }
+  for width in [0.6, 0.1] { lesson.release(patch(width, x: 1.0)) }
   asked = each(0..3)
   lesson.choose(asked)
   var unhurried = copy lesson
@@ -163,7 +162,7 @@ test "a release that follows a finish is held, and then goes at its usual pace" 
   lesson.finish()
   run_for(edit lesson, 1)
   match each(0..3) {
-    0 => lesson.release(patch(1, 0.6))
+    0 => lesson.release(patch(0.6, x: 1.0))
     1 => lesson.start_over()
     else => lesson.set_friction(30)
   }
@@ -192,11 +191,14 @@ test "finishing resumes the lesson, but asking again does nothing" {
 
 test "a finish brings a following view back to its square, and leaves any other where it is" {
   var lesson = Lesson()
-  lesson.release(patch(1, each(0.6, 0.002)))
+  lesson.release(patch(each(0.6, 0.002), x: 1.0))
   run_for(edit lesson, 6)
   expect lesson.is_chasing()
   is_moved = each(false, true)
-  if is_moved { lesson.drag_view(Point.zero(), patch(-1, 0.6).center, 2.0) }
+  if is_moved {
+    lesson.drag_view(Point.zero(), patch(0.6, x: -1.0).center, 2.0)
+  }
+
   wanted = if is_moved { lesson.camera.in_view } else { lesson.latest.square }
   lesson.finish()
   run_for(edit lesson, 5)
@@ -257,7 +259,7 @@ fn check_release_here(edit lesson: Lesson) {
 // The maps' magnifications after Release here, with these maps and this view about one middle.
 fn after_release_here(maps: [F64], zoom: F64) -> List<Int> {
   var lesson = Lesson()
-  for times in maps { lesson.release(patch(0, 4.8 / times)) }
+  for times in maps { lesson.release(magnified(times)) }
   lesson.drag_view(Point.zero(), Point.zero(), zoom)
   lesson.release_in_view()
   lesson.releases().map(one => one.square.magnification().round().to_int_clamped())

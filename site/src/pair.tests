@@ -1,14 +1,11 @@
 import shading { random }
 import vectors { vec2 }
 import ./handkerchief { Handkerchief }
-import ./layout { Layout, Spot }
-import ./pendulum { Friction, usual_friction }
-import ./presets { Preset }
+import ./pendulum { Friction }
+import ./samples { either_side, rig_of, triangle }
 import ./square { least_width, whole_table }
 
-fn pair_at(point: Point) -> Pair {
-  Pair(whole_table, point, Field(Preset.triangle.layout(), usual_friction))
-}
+fn pair_at(point: Point) -> Pair { Pair(whole_table, point, triangle().field) }
 
 test "neighbors beside a magnet end up together" {
   expect pair_at(vec2(0.1, -0.7)).story() == "Two bobs start 1.5 mm apart. Both end at Coral."
@@ -20,15 +17,8 @@ test "neighbors on either side of the line of symmetry part ways" {
   expect parted.first.at(9999).x > 0.6 and parted.second.at(9999).x < -0.6
 }
 
-// The middle of the table is almost level when each magnet is about 195 mm from it.
-fn two_magnets(reach_mm: Int, friction: Friction) -> Field {
-  distant = Layout.from_spots([Spot { x: -reach_mm, y: 0 }, Spot { x: reach_mm, y: 0 }])
-    else panic("they're apart")
-  Field(distant, friction)
-}
-
 test "neighbors that dawdle in the middle are traced to the magnet where they end" {
-  dawdlers = Pair(whole_table, vec2(0.05, 0.5), two_magnets(195, 15))
+  dawdlers = Pair(whole_table, vec2(0.05, 0.5), rig_of(either_side(195)).field)
   expect dawdlers.story() == "Two bobs start 1.5 mm apart. Both end at Coral."
 }
 
@@ -40,7 +30,7 @@ test "a traced bob that's said to end between the magnets would stay there" (
   seed: u32,
 ) {
   set_time_limit(2m)
-  field = two_magnets(reach_mm, friction)
+  field = rig_of(either_side(reach_mm), friction: friction).field
   start = vec2(random(Int(seed)) * 0.1, random(Int(seed) + 1) * 2).to_f64()
   traced = Pair(whole_table, start, field)
   if traced.story().contains("Both end between the magnets") {
@@ -51,17 +41,17 @@ test "a traced bob that's said to end between the magnets would stay there" (
 }
 
 test "a pair is said to end between the magnets only if it's caught there" {
-  expect Pair(whole_table, vec2(0.0, 0.5), two_magnets(200, 15)).story()
+  expect Pair(whole_table, vec2(0.0, 0.5), rig_of(either_side(200)).field).story()
     == "Two bobs start 1.5 mm apart. Both end between the magnets."
 
   // These start so near the line of symmetry that they take minutes to slide off it.
-  expect Pair(Square { center: vec2(0.0, 0.1), width: 0.01 }, vec2(0.0, 0.1), two_magnets(195, 30))
-      .story()
+  tiny = Square { center: vec2(0.0, 0.1), width: 0.01 }
+  expect Pair(tiny, tiny.center, rig_of(either_side(195), friction: 30).field).story()
     == "Two bobs start 3.1 µm apart. It would take too long to follow both to the end."
 }
 
 test "bobs in a hollow that's too shallow to tell aren't said to end between the magnets" {
-  field = two_magnets(each(196, 197), 15)
+  field = rig_of(either_side(each(196, 197))).field
   expect field.hollow is none
   expect Pair(whole_table, vec2(0.0, 0.5), field).story()
     == "Two bobs start 1.5 mm apart. It would take too long to follow both to the end."
@@ -69,7 +59,7 @@ test "bobs in a hollow that's too shallow to tell aren't said to end between the
 
 test "in the finest square, a traced bob ends at the magnet that paints its stitch" {
   finest = Square { center: vec2(-1.7553955078125, 0.9744873046875), width: least_width }
-  field = Preset.triangle.rig().field
+  field = triangle().field
   var painter = Handkerchief(finest).bobs.at(31, 166)
   for _ in 0..4500 { painter.swing(field) }
   traced = Pair(finest, finest.starting_point(31, 166), field).first
@@ -87,7 +77,7 @@ test "in any square, the traced bobs start exactly where the map's own bobs do" 
 
   (column, row) =
     ((draw[3] * 319.0).to_int_clamped(0, 318), (draw[4] * 320.0).to_int_clamped(0, 319))
-  traced = Pair(patch, patch.starting_point(column, row), Preset.triangle.rig().field)
+  traced = Pair(patch, patch.starting_point(column, row), triangle().field)
   bobs = Handkerchief(patch).bobs
   expect traced.first.at(0) == bobs.at(column, row).at
   expect traced.second.at(0) == bobs.at(column + 1, row).at
@@ -104,7 +94,7 @@ test "the second bob is the first partner that ends differently, or else the fir
   seed: u32,
 ) {
   set_time_limit(2m)
-  field = Preset.triangle.rig().field
+  field = triangle().field
 
   // More than a third of these are on an edge.
   (column, row) =
@@ -128,7 +118,7 @@ test "a caught partner ends differently, but one that's given up on doesn't" {
     (200, 186, Ending.caught, "One ends at Gold, and the other between the magnets."),
     (197, 175, Ending.unknown, "Both end at Gold."),
   )
-  field = two_magnets(reach_mm, 15)
+  field = rig_of(either_side(reach_mm)).field
   expect Trace(whole_table.starting_point(column - 1, 160), field).ending == on_its_left
   expect Pair.across(:one, whole_table, whole_table.starting_point(column, 160), field).story()
     == "Two bobs start 1.5 mm apart. {outcome}"

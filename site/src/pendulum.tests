@@ -1,8 +1,7 @@
 import shading { direction, random }
 import ./layout { Spot }
 import ./presets { Preset }
-
-fn triangle() -> Field { Field(Preset.triangle.layout(), usual_friction) }
+import ./samples { either_side, rig_of, triangle }
 
 fn swung(start: Bob, field: Field, steps: Int) -> Bob {
   var bob = start
@@ -16,7 +15,7 @@ fn random_bob(seed: Int) -> Bob {
 
 test "a bob that's let go beside a magnet settles there" {
   magnet = each(0..3)
-  bob = swung(Bob { at: triangle().magnets[magnet] * 1.2 }, triangle(), 2000)
+  bob = swung(Bob { at: triangle().field.magnets[magnet] * 1.2 }, triangle().field, 2000)
   expect bob.fate == :settled(u32(magnet))
 }
 
@@ -47,40 +46,35 @@ test "an assigned bob wouldn't have left its magnet if it had been allowed to sw
 }
 
 test "a bob that comes to rest far from every magnet is never assigned" {
-  corners = Layout.from_spots([Spot { x: -200, y: -200 }, Spot { x: 200, y: 200 }])
-    else panic("they're apart")
-  bob = swung(Bob { at: vec2(0.5, -0.2) }, Field(corners, usual_friction), 5000)
+  corners = rig_of([(-200, -200), (200, 200)]).field
+  bob = swung(Bob { at: vec2(0.5, -0.2) }, corners, 5000)
   expect bob.velocity.length() < 0.001 and bob.fate == :caught
 }
 
 test "a bob that races over a magnet isn't calm there" {
-  expect Bob { at: vec2(0, -1), velocity: vec2(0.51, 0) }.calm_at(triangle()) is none
-  expect Bob { at: vec2(0, -1), velocity: vec2(0.49, 0) }.calm_at(triangle()) == some(0)
+  expect Bob { at: vec2(0, -1), velocity: vec2(0.51, 0) }.calm_at(triangle().field) is none
+  expect Bob { at: vec2(0, -1), velocity: vec2(0.49, 0) }.calm_at(triangle().field) == some(0)
 }
 
 test "a still bob is calm only within 2.5 cm of a magnet" {
-  expect triangle().survey(vec2(0.87, 0.76)).close_to is none
-  expect triangle().survey(vec2(0.87, 0.74)).close_to == some(1)
-  expect Bob { at: vec2(0, -0.74) }.calm_at(triangle()) is none
-  expect Bob { at: vec2(0, -0.76) }.calm_at(triangle()) == some(0)
+  expect triangle().field.survey(vec2(0.87, 0.76)).close_to is none
+  expect triangle().field.survey(vec2(0.87, 0.74)).close_to == some(1)
+  expect Bob { at: vec2(0, -0.74) }.calm_at(triangle().field) is none
+  expect Bob { at: vec2(0, -0.76) }.calm_at(triangle().field) == some(0)
 }
 
 test "a slow bob isn't calm if it has the energy to swing out beyond 2.5 cm" {
   bob = each(Bob { at: vec2(0, -1.24) }, Bob { at: vec2(0, -0.76), velocity: vec2(0, 0.4) })
-  expect triangle().survey(bob.at).close_to == some(0) and bob.calm_at(triangle()) is none
-  expect any steps in 1..60 { swung(bob, triangle(), steps).at.y > -0.75 }
+  expect triangle().field.survey(bob.at).close_to == some(0)
+  expect bob.calm_at(triangle().field) is none
+  expect any steps in 1..60 { swung(bob, triangle().field, steps).at.y > -0.75 }
 }
 
 test "the force points down the slope of the potential" {
-  (field, at) = (triangle(), random_bob(each(0..20)).at)
+  (field, at) = (triangle().field, random_bob(each(0..20)).at)
   nudge = each(vec2(0.01, 0), vec2(0, 0.01))
   rise = field.potential(at + nudge) - field.potential(at - nudge)
   expect (rise + 2 * field.force(at).dot(nudge)).abs() < 0.0002
-}
-
-fn field_of(places: [(Int, Int)], friction: Friction) -> Field {
-  spots = places.map(((x, y)) => Spot { x, y })
-  Field(Layout.from_spots(spots) else panic("they're too close together"), friction)
 }
 
 // Two to six magnets in a ring, where none crowds another.
@@ -93,7 +87,7 @@ fn roomy_ring(count: Int, turn: F32) -> List<(Int, Int)> {
 
 test "every magnet on the table pulls a bob" (seed: u32) {
   places = roomy_ring(each(2..=6), random(seed) * 6.283)
-  (field, at) = (field_of(places, usual_friction), random_bob(seed).at)
+  (field, at) = (rig_of(places).field, random_bob(seed).at)
   var pull = at.to_f64() * -0.5
   for (x, y) in places {
     toward = vec2(F32(x), F32(y)).to_f64() / 100.0 - at.to_f64()
@@ -105,7 +99,7 @@ test "every magnet on the table pulls a bob" (seed: u32) {
 
 test "every magnet on the table can be settled at" (seed: u32, friction: Friction) {
   places = roomy_ring(each(2..=6), random(seed) * 6.283)
-  field = field_of(places, friction)
+  field = rig_of(places, friction: friction).field
   for magnet, (x, y) in places {
     beside = Bob { at: vec2(F32(x + 10), F32(y)) / 100 }
     expect swung(beside, field, 2000).fate == :settled(u32(magnet))
@@ -113,7 +107,7 @@ test "every magnet on the table can be settled at" (seed: u32, friction: Frictio
 }
 
 test "a bob that creeps past one magnet is assigned to the one where it ends" {
-  crowded_row = field_of([(60, 0), (130, 0), (200, 0)], 15)
+  crowded_row = rig_of([(60, 0), (130, 0), (200, 0)]).field
   expect swung(Bob { at: vec2(2.1, 0) }, crowded_row, 4500).fate == :settled(1)
 
   // The third magnet can hold a bob too, though only just.
@@ -134,7 +128,7 @@ fn crowded_table(seed: Int) -> Field {
     attempt += 1
   }
 
-  field_of(spots.map(spot => (spot.x, spot.y)), 10 + seed % 21)
+  rig_of(spots.map(spot => (spot.x, spot.y)), friction: 10 + seed % 21).field
 }
 
 // Compares a bob's fate with what becomes of a twin that's never stopped. The twin is judged only
@@ -189,7 +183,7 @@ fn spread_table(seed: Int) -> Field {
     attempt += 2
   }
 
-  field_of(spots.map(spot => (spot.x, spot.y)), 10 + seed % 21)
+  rig_of(spots.map(spot => (spot.x, spot.y)), friction: 10 + seed % 21).field
 }
 
 // Whether the ground just round it holds it too far from every magnet for it ever to be calm.
@@ -238,8 +232,7 @@ test "a caught bob could never have reached a magnet" (seed: u32) {
 }
 
 test "a bob with just enough energy to leave the hollow isn't caught" {
-  reach_mm = each(198, 199, 200)
-  field = field_of([(-reach_mm, 0), (reach_mm, 0)], each(10, 30))
+  field = rig_of(either_side(each(198, 199, 200)), friction: each(10, 30)).field
   starts = List.filled_by(100, k => Bob { at: Vec2.zero(), velocity: vec2(F32(k) * 0.003, 0) })
   for start in starts { check_catch(start, field) }
   expect swung(starts[0], field, 1).fate == :caught
@@ -258,16 +251,13 @@ test "a hollow's brim is below all of its rim, and its floor is where a bob stop
 }
 
 test "a bob that's still is simply swinging, on level ground or in a very shallow hollow" {
-  field = field_of(
-    each([(-195, 0), (195, 0)], [(-197, 0), (197, 0)], [(0, -40), (35, 21), (-35, 21)]).list(),
-    usual_friction,
-  )
+  field = rig_of(each(either_side(195), either_side(197), [(0, -40), (35, 21), (-35, 21)])).field
   bob = swung(Bob { at: Vec2.zero() }, field, 10_000)
   expect bob.velocity.length() < 0.001 and bob.fate == :roaming
 }
 
 test "a hollow is found even if the middle of the table slopes away from it" {
-  field = field_of([(152, 8), (-180, 71), (-118, -159)], usual_friction)
+  field = rig_of([(152, 8), (-180, 71), (-118, -159)]).field
   expect swung(Bob { at: Vec2.zero() }, field, 5000).fate == :settled(0)
   expect swung(Bob { at: vec2(-0.5, -0.2) }, field, 5000).fate == :caught
 }
@@ -300,12 +290,12 @@ test "a bob that seems to have stopped would have gone nowhere" (seed: u32) {
 test "a bob that's barely moving on almost level ground isn't taken to have stopped" {
   set_time_limit(5m)
   (x, y) = each((195, 0), (138, 138), (195, 10), (195, 12))
-  field = field_of([(-x, -y), (x, y)], each(10, 30))
+  field = rig_of([(-x, -y), (x, y)], friction: each(10, 30)).field
   for power in 2..8 { check_stop(Bob { at: vec2(F32(0.1).powi(power), 0) }, field) }
 }
 
 test "a bob stops in a very shallow hollow, but not while it lingers at a magnet" {
-  shallow = field_of([(-197, 0), (197, 0)], usual_friction)
+  shallow = rig_of(either_side(197)).field
   expect stopped(Bob { at: vec2(0.05, 0.5) }, shallow, 20_000)?.fate == some(:roaming)
 
   at_rest = Bob { at: vec2(0, -1), fate: :lingering(0, 5) }

@@ -1,10 +1,7 @@
 import shading { random }
 import vectors { vec2 }
-import ./layout { Layout, Spot }
 import ./pendulum { Bob }
-import ./presets { Preset }
-
-fn triangle() -> Rig { Preset.triangle.rig() }
+import ./samples { either_side, patch, rig_of, triangle }
 
 fn run_for(edit release: Release, seconds: Int) {
   for _ in 0..seconds * 50 { release.advance(0.02) }
@@ -32,7 +29,7 @@ test "a release is over soon after its last bob settles" {
 }
 
 test "the close-up stays tight on a tiny square as it crosses the table" {
-  var release = Release(0, triangle(), Square { center: vec2(1.5, -2.0), width: 0.002 })
+  var release = Release(0, triangle(), patch(0.002, x: 1.5, y: -2.0))
   run_for(edit release, 7)
   var middle = Bob { at: release.square.center.to_f32() }
   for _ in 0..release.steps_due() { middle.swing(triangle().field) }
@@ -55,9 +52,7 @@ test "the tangle in a map with bare stitches is found as soon as the map is ripe
 }
 
 test "a bob that dawdles between two distant magnets is swung until it settles" {
-  distant =
-    Layout.from_spots([Spot { x: -195, y: 0 }, Spot { x: 195, y: 0 }]) else panic("they're apart")
-  var release = Release(0, Rig(distant, 15), square.whole_table)
+  var release = Release(0, rig_of(either_side(195)), square.whole_table)
   run_for(edit release, 120)
   var bob = Bob { at: vec2(0.05, 0.5) }
   for _ in 0..release.steps_due() { bob.swing(release.rig.field) }
@@ -68,7 +63,7 @@ type Wait = Int where 30 <= it <= 300
 
 test "while even one bob is swinging, the steps go on" (seconds: Wait, straggler: u32) {
   // The scouts settle at once in this square, which keeps the test quick.
-  var release = Release(0, triangle(), Square { center: vec2(0.0, -1.0), width: 0.1 })
+  var release = Release(0, triangle(), patch(0.1, y: -1.0))
   var fates = List.filled(bob_count, Fate.settled(0))
   fates[Int(straggler) % bob_count] = :roaming
   for _ in 0..seconds { release.advance(1.0) }
@@ -112,7 +107,7 @@ test "a finish is over once every bob has an ending and the drops have landed" {
 
 test "a finish gives stragglers over an hour's steps, and then they go on at the usual pace" {
   frames_a_second = each(4, 60, 144)
-  var release = Release(0, triangle(), Square { center: vec2(0.0, 0.0), width: each(4.8, 0.002) })
+  var release = Release(0, triangle(), patch(each(4.8, 0.002)))
   release.begin_finish()
   release.record(coral_but(600, :roaming))
   for _ in 0..frames_a_second * 15 / 4 { release.advance(1.0 / F64(frames_a_second)) }

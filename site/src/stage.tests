@@ -1,5 +1,4 @@
-import vectors { vec2 }
-import ./square { Square }
+import ./samples { patch }
 
 // Lets the cloth go, and takes its first few steps.
 fn set_going(edit stage: Stage, edit lesson: Lesson) {
@@ -14,7 +13,7 @@ test "each release's bobs start in its own square, and swing on the table as it 
   set_going(edit stage, edit lesson)
   lesson.arrange(:row)
   set_going(edit stage, edit lesson)
-  lesson.release(Square { center: vec2(1.0, -0.5), width: 0.6 })
+  lesson.release(patch(0.6, x: 1.0, y: -0.5))
   set_going(edit stage, edit lesson)
   expect stage.handkerchiefs.keys() == [1, 2]
   for release in lesson.releases() {
@@ -44,7 +43,7 @@ test "the fates are offered once for each release and step" {
 test "every unfinished map gets its turn to be counted, and the chosen one gets the most" {
   set_time_limit(2m)
   var stage = Stage(), lesson = Lesson(), turns = [0, 0, 0]
-  for width in [2.4, 1.2] { lesson.release(Square { center: vec2(0.0, 0.0), width }) }
+  for width in [2.4, 1.2] { lesson.release(patch(width)) }
   chosen = each(0, 2)
   lesson.choose(chosen)
   for seconds in [1.6, 0.5] { lesson.advance(seconds) }
@@ -61,7 +60,7 @@ test "every unfinished map gets its turn to be counted, and the chosen one gets 
 
 test "while the lesson is paused, each map is counted once more" {
   var stage = Stage(), lesson = Lesson(), counted = List<Int>()
-  lesson.release(Square { center: vec2(0.0, 0.0), width: 2.4 })
+  lesson.release(patch(2.4))
   set_going(edit stage, edit lesson)
   while stage.next_to_count(lesson) is some(release) {
     expect stage.new_fates(release) is not none
@@ -77,7 +76,7 @@ test "a map whose clock runs faster doesn't take the chosen one's turns" {
   for seconds in [1.6, 0.5] { lesson.advance(seconds) }
 
   // The finest square's clock starts far more slowly than the whole table's.
-  lesson.release(Square { center: vec2(0.0, 0.0), width: 0.0 })
+  lesson.release(patch(0.0))
   set_going(edit stage, edit lesson)
   for _ in 0..10 {
     lesson.advance(0.25)
@@ -95,7 +94,7 @@ test "the bobs keep up with a finish, so that they can be counted at every frame
   var stage = Stage(), lesson = Lesson()
 
   // These bobs settle at once, which keeps the test quick.
-  lesson.release(Square { center: vec2(0.85, 0.49), width: 0.02 })
+  lesson.release(patch(0.02, x: 0.85, y: 0.49))
   lesson.finish()
   for _ in 0..16 {
     lesson.advance(0.25)
@@ -109,7 +108,7 @@ test "the bobs keep up with a finish, so that they can be counted at every frame
 test "maps that are being finished at once are each counted as often as the chosen one" {
   set_time_limit(2m)
   var stage = Stage(), lesson = Lesson(), turns = [0, 0, 0, 0]
-  for width in [2.4, 1.2, 0.6] { lesson.release(Square { center: vec2(0.0, 0.0), width }) }
+  for width in [2.4, 1.2, 0.6] { lesson.release(patch(width)) }
   for seconds in [1.6, 0.5] { lesson.advance(seconds) }
   for id in 0..2 {
     lesson.choose(id)

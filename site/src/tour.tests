@@ -1,5 +1,6 @@
 import shading { random }
 import ./fate { Fate }
+import ./samples { magnified }
 import ./square { whole_table }
 
 fn jumble() -> List<Fate> {
@@ -7,7 +8,7 @@ fn jumble() -> List<Fate> {
 }
 
 // Ends the latest release with these fates, and gives the tour up to half a minute to move on.
-fn finish(edit tour: Tour, edit lesson: Lesson, fates: [Fate]) {
+fn end_and_wait(edit tour: Tour, edit lesson: Lesson, fates: [Fate]) {
   id = lesson.latest.id
   lesson.record(id, fates)
   for _ in 0..300 {
@@ -21,7 +22,7 @@ test "the tour dives twice, and then rearranges the magnets" {
   var tour = Tour(), lesson = Lesson()
   tour.switch(true, edit lesson)
   for expected in [8.0, 64.0, 1.0] {
-    finish(edit tour, edit lesson, jumble())
+    end_and_wait(edit tour, edit lesson, jumble())
     expect lesson.latest.square.magnification().round() == expected
   }
 
@@ -31,7 +32,7 @@ test "the tour dives twice, and then rearranges the magnets" {
 test "the tour doesn't dive into a plain map" {
   var tour = Tour(), lesson = Lesson()
   tour.switch(true, edit lesson)
-  finish(edit tour, edit lesson, List.filled(102_400, Fate.settled(0)))
+  end_and_wait(edit tour, edit lesson, List.filled(102_400, Fate.settled(0)))
   expect lesson.latest.square == whole_table and lesson.layout() == Preset.cross.layout()
 }
 
@@ -46,7 +47,7 @@ test "the tour stops when someone takes over" {
   }
 
   id = lesson.latest.id
-  finish(edit tour, edit lesson, jumble())
+  end_and_wait(edit tour, edit lesson, jumble())
   expect lesson.latest.id == id and not tour.is_on()
 }
 
@@ -69,17 +70,15 @@ test "the tour doesn't wait for ever for a bob that's stranded" {
   fates[0] = :roaming
   tour.switch(true, edit lesson)
   while not lesson.latest.is_ripe() { lesson.advance(0.25) }
-  finish(edit tour, edit lesson, fates)
+  end_and_wait(edit tour, edit lesson, fates)
   expect lesson.latest.square.magnification() == 8.0
 }
-
-fn magnified(times: F64) -> Square { Square { ..whole_table, width: whole_table.width / times } }
 
 test "the tour moves on from the finest square, which it can't dive into" {
   var tour = Tour(), lesson = Lesson()
   lesson.release(magnified(4096.0))
   tour.switch(true, edit lesson)
-  finish(edit tour, edit lesson, jumble())
+  end_and_wait(edit tour, edit lesson, jumble())
   expect lesson.layout() == Preset.cross.layout()
 }
 
@@ -98,7 +97,7 @@ test "from any depth, the tour dives only deeper, and moves on after two dives a
   tour.switch(true, edit lesson)
   for _ in 0..3 {
     before = lesson.latest.square
-    finish(edit tour, edit lesson, jumble())
+    end_and_wait(edit tour, edit lesson, jumble())
     if lesson.layout() == Preset.cross.layout() { break }
     expect lesson.latest.square.width < before.width / 7.0
   }
@@ -140,6 +139,6 @@ test "the tour's next arrangement brings its own friction, even if its magnets a
   var tour = Tour(), lesson = Lesson()
   lesson.set_up(Preset.cross.layout(), 25)
   tour.switch(true, edit lesson)
-  finish(edit tour, edit lesson, List.filled(102_400, Fate.settled(0)))
+  end_and_wait(edit tour, edit lesson, List.filled(102_400, Fate.settled(0)))
   expect lesson.is_arranged_as(:cross) and lesson.friction() == 20
 }

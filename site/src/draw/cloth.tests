@@ -3,6 +3,7 @@ import ../looking {
   Shade, are_about, caught, look_after, open_page, open_table, seen_at, tallies, wide_triangle,
 }
 
+import ../samples { magnified }
 import ../square { whole_table }
 
 fn zoom_in(tab: BrowserTab, doublings: Int) {
@@ -55,10 +56,6 @@ type Doublings = Int where 0 <= it <= 13
 // How far a neighbor is from a bob, from a sliver of a stitch to a thousand stitches.
 data Gap { across: i8, down: i8, halvings: Doublings }
 
-fn magnified(doublings: Doublings) -> Square {
-  Square { ..whole_table, width: whole_table.width / F64(2.pow(doublings)) }
-}
-
 // A bob's spot in the table's picture, in a 1280 by 720 window.
 fn spot_in(in_view: Square, square: Square, gaps: [Gap; 2]) -> Spot {
   lens = Lens(in_view, vec2(960, 720))
@@ -75,10 +72,10 @@ test "at any other zoom than the table's or its square's, a bob is cheap to draw
   gaps: [Gap; 2],
 ) {
   for fineness in 0..=12 {
-    square = magnified(fineness)
+    square = magnified(F64(2.pow(fineness)))
     for zoom in 1..=13 {
       if zoom == fineness { continue }
-      spot = spot_in(magnified(zoom), square, gaps)
+      spot = spot_in(magnified(F64(2.pow(zoom))), square, gaps)
       expect spot.across.cross(spot.down) * 4 * reach * reach < affordable_pixels
       expect spot.across.x > 0.5 and spot.down.y > 0.5
 
@@ -91,7 +88,7 @@ test "at any other zoom than the table's or its square's, a bob is cheap to draw
 test "stretched cloth is smooth in the whole table's view and on its own square, and nowhere far off" {
   // The first is 16 stitches long, which is 32 pixels on the square.
   gaps = [Gap { across: 2, down: 0, halvings: 0 }, Gap { across: 0, down: 0, halvings: 0 }]
-  square = magnified(3)
+  square = magnified(8.0)
   expect (spot_in(square, square, gaps).across.x - 20.1).abs() < 0.05
   expect graininess(square, square) == 0 and graininess(whole_table, square) == 0
   expect graininess(Square { ..square, width: 0.59 }, square) < 0.02

@@ -1,36 +1,34 @@
 import ../fate { Fate }
-import ../pendulum { usual_friction }
-import ../presets { Preset }
-
-fn triangle() -> Field { Field(Preset.triangle.layout(), usual_friction) }
+import ../samples { triangle }
 
 test "long after a bob's last step, its stitch is painted just if it settled" (
   fate: Fate,
   steps: u16,
   is_dyed: Bool,
 ) {
-  color = stitch_color(Bob { at: Vec2.zero(), fate, steps }, 99_999, triangle(), is_dyed: is_dyed)
+  color =
+    stitch_color(Bob { at: Vec2.zero(), fate, steps }, 99_999, triangle().field, is_dyed: is_dyed)
   expect color.a == (if fate is :settled(_) { 1 } else { 0 })
 }
 
 test "a stitch stays clear until its drop has landed" {
   bob = Bob { at: Vec2.zero(), fate: :settled(1), steps: 100 }
-  expect stitch_color(bob, 120, triangle()) == transparent
-  expect stitch_color(bob, 150, triangle()) == dyes.color_of(1).opaque()
+  expect stitch_color(bob, 120, triangle().field) == transparent
+  expect stitch_color(bob, 150, triangle().field) == dyes.color_of(1).opaque()
 }
 
 test "a stitch takes the dye of its own magnet" (magnet: MagnetId) {
   bob = Bob { at: Vec2.zero(), fate: :settled(magnet), steps: 100 }
-  expect stitch_color(bob, 150, triangle()) == dyes.color_of(magnet).opaque()
+  expect stitch_color(bob, 150, triangle().field) == dyes.color_of(magnet).opaque()
 }
 
 test "the last bob to settle is painted before the clock stops" {
-  var whole = Release(0, Preset.triangle.rig(), whole_table)
+  var whole = Release(0, triangle(), whole_table)
   for _ in 0..4 * each(3, 20, 60) { whole.advance(0.25) }
   bob = Bob { at: Vec2.zero(), fate: :settled(0), steps: whole.steps_due() }
   whole.record(List.filled(102_400, bob.fate))
   while not whole.is_over() { whole.advance(0.25) }
-  expect stitch_color(bob, F32(whole.clock), triangle()).a == 1
+  expect stitch_color(bob, F32(whole.clock), triangle().field).a == 1
 }
 
 test "while a slip is measured, a start keeps its dye only if that slip is known to matter" {

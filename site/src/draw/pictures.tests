@@ -1,15 +1,14 @@
 import test_tabs { BrowserTab, css, wait }
 import ../looking { Shade, click_at, look_after, open_without_tour, seen_at }
-
-fn centered(width: F64) -> Square { Square { ..whole_table, width } }
+import ../samples { patch }
 
 test "a map is drawn unless a finer one fills the whole picture" {
   var lesson = Lesson()
-  for width in [2.4, 1.2, 0.6] { lesson.release(centered(width)) }
+  for width in [2.4, 1.2, 0.6] { lesson.release(patch(width)) }
 
   // The picture is half as wide again as the square in view.
   (width, widest) = each((4.8, 0), (1.7, 0), (1.6, 1), (0.6, 2), (0.01, 3))
-  lens = Lens(centered(width), each(vec2(960, 720), vec2(720, 960)))
+  lens = Lens(patch(width), each(vec2(960, 720), vec2(720, 960)))
   expect uncovered(lesson.releases(), lens).map(one => one.id) == [0, 1, 2, 3][widest..]
 }
 
