@@ -1,13 +1,15 @@
 import test_tabs { BrowserTab, becomes_true, css, open_tab, wait }
 import vectors { vec2 }
 import ./looking {
-  Shade, are_about, brightness_at, caught, click_at, drag, look_after, open_page, open_table,
-  point_to, seen_at, tallies, verdicts, wide_triangle,
+  Shade, are_about, brightness_at, caught, click_at, drag, levels, look_after, open_page,
+  open_table, open_without_tour, point_to, seen_at, tallies, triangle_tallies, verdicts,
+  wait_until_all_settle, wide_triangle_tallies, zoom_in,
 }
+import ./samples { either_side, rig_of, triangle, wide_triangle }
 
 import ./dyes { dyes }
 import ./fate { MagnetId }
-import ./layout { Layout, Spot }
+import ./layout { Spot }
 import ./pair { Pair }
 import ./pendulum { Field }
 import ./presets { Preset }
@@ -98,8 +100,7 @@ test "the handkerchief is laid flat, and then draws in and folds" {
 
 test "the map fills in from the magnets outward, and the tallies add up all along" {
   set_time_limit(20m)
-  tab = open_page()
-  tab.click("Tour by itself")  // This keeps the finished map on the table.
+  tab = open_without_tour()
   expect tab.texts(css(".tallies li"))
     == ["Swinging 102,400", "Coral 0", "Gold 0", "Teal 0", "Released 102,400"]
   for _ in 0..12 {
@@ -116,7 +117,7 @@ test "the map fills in from the magnets outward, and the tallies add up all alon
   expect seen_at(tab, 52.0, 30.0) == :gold
   expect seen_at(tab, -52.0, 30.0) == :teal
   expect seen_at(tab, -232.0, 232.0) != :dark
-  expect check_map(tab, Lesson().field()).size >= 25
+  expect check_map(tab, triangle().field).size >= 25
 
   // Gold and Teal are mirror images, so they share the bobs equally.
   [swinging, coral, gold, teal, _] = tallies(tab) else panic("there should be five rows")
@@ -138,11 +139,11 @@ test "the map fills in from the magnets outward, and the tallies add up all alon
   expect outlined_squares(tab).is_empty()
   look_after(tab, 3s)
   [(x, y)] = outlined_squares(tab) else panic("there should be one outline")
-  expect seen_at(tab, x, y) != :pale and tab.texts(css(".levels button")) == ["×1"]
+  expect seen_at(tab, x, y) != :pale and levels(tab) == ["×1"]
 
   // Then it dives, and the inset shows the fresh cloth where the outline was.
   look_after(tab, 2s)
-  expect tab.texts(css(".levels button")) == ["×1", "×8"]
+  expect levels(tab) == ["×1", "×8"]
   expect seen_at(tab, x, y, canvas: "#inset") == :pale
 }
 
@@ -151,12 +152,8 @@ test "a finished map is bare wherever a bob stopped between the magnets" {
   tab = open_table(wide_triangle)
   look_after(tab, 50s)
 
-  wide = Layout.from_spots([
-    Spot { x: 0, y: -200 },
-    Spot { x: 173, y: 100 },
-    Spot { x: -173, y: 100 },
-  ]) else panic("they're apart")
-  checked = check_map(tab, Field(wide, 15))
+  wide = rig_of(wide_triangle).field
+  checked = check_map(tab, wide)
   expect checked.count(ending => ending is none) >= 10
   for magnet in 0..u32(3) { expect checked.count(ending => ending == some(magnet)) >= 10 }
 
@@ -167,7 +164,7 @@ test "a finished map is bare wherever a bob stopped between the magnets" {
   // Measuring turns just the painted starts gray.
   tab.press("m")
   look_after(tab, 250ms)
-  measured = check_map(tab, Field(wide, 15), is_measured: true)
+  measured = check_map(tab, wide, is_measured: true)
   expect measured.count(ending => ending is none) >= 10
   expect measured.count(ending => ending is not none) >= 30
 }
@@ -176,7 +173,7 @@ test "the panel says how many of the swinging bobs are caught between the magnet
   set_time_limit(80m)
   tab = open_table(wide_triangle)
   look_after(tab, 60s)
-  expect are_about(tallies(tab), [21_334, 24_780, 28_143, 28_143, 102_400])
+  expect are_about(tallies(tab), wide_triangle_tallies)
   expect says_all_are_caught(tab) and is_marked(tab, 0.0, 0.0)
 
   tab.press("m")
@@ -197,7 +194,7 @@ test "the panel says how many of the swinging bobs are caught between the magnet
   }
 
   tab.click("×1")
-  expect are_about(tallies(tab), [21_334, 24_780, 28_143, 28_143, 102_400])
+  expect are_about(tallies(tab), wide_triangle_tallies)
   expect says_all_are_caught(tab) and are_about(verdicts(tab), [15_730, 86_670, 0])
 }
 
@@ -227,9 +224,9 @@ test "the line and the mark are the chosen map's" {
 
 test "a × button chooses its map and shows as pressed, and a fresh release chooses itself" {
   tab = open_tab("/")
-  for _ in 0..4 { tab.press_in(css("#table"), "+") }
+  zoom_in(tab, 4)
   tab.press("r")
-  [_, inner] = tab.texts(css(".levels button")) else panic("there should be two buttons")
+  [_, inner] = levels(tab) else panic("there should be two buttons")
   pressed = css(".levels [aria-pressed=true]")
   expect tab.texts(pressed) == [inner] and not tab.has_text(css("#scale"), "48 cm wide")
   tab.click("×1")
@@ -282,7 +279,7 @@ test "the line and the mark go when the magnets are put back, and don't return" 
   expect not is_marked(tab, 0.0, 0.0)
   always(() => caught(tab) is none, () => look_after(tab, 40s))
   expect not is_marked(tab, 0.0, 0.0)
-  expect are_about(tallies(tab), [0, 33_800, 34_300, 34_300, 102_400])
+  expect are_about(tallies(tab), triangle_tallies)
 }
 
 const tables_with_hollows: List<List<(Int, Int)>> = [
@@ -317,7 +314,7 @@ test "in a 1280 by 720 window the panel fits with the line, which moves no butto
 
 test "bobs that dawdle in an almost level middle are swung on until they settle" {
   set_time_limit(20m)
-  tab = open_table([(-195, 0), (195, 0)])
+  tab = open_table(either_side(195))
   always(() => caught(tab) is none, () => look_after(tab, 45s))
   expect tallies(tab)[0] > 10_000 and not is_marked(tab, 0.0, 0.0)
   always(() => caught(tab) is none, () => wait(105s))
@@ -379,7 +376,7 @@ test "each of six magnets gets its share of the bobs" {
   set_time_limit(10m)
   tab = open_page()
   for _ in 0..3 { tab.click("Add a magnet") }
-  expect becomes_true(60s, () => tallies(tab)[0] == 0)
+  wait_until_all_settle(tab)
   expect are_about(tallies(tab), [0, 14_126, 28_887, 28_887, 13_148, 8_676, 8_676, 102_400])
   expect caught(tab) is none
 }
@@ -429,7 +426,7 @@ test "the square that a click would release is outlined, and the wheel zooms" {
   tab.scroll_by(css("#table"), 0.0, -2000.0)
   tab.scroll_by(css("#table"), 0.0, -2000.0)
   tab.click("Release here")
-  expect tab.count(css(".levels button")) == 2
+  expect levels(tab).size == 2
 }
 
 test "the view pulls back to follow a small square, while the inset rides along with it" {
@@ -468,8 +465,7 @@ test "two neighbors are traced from the pointer, in the colors of where they end
 
 test "in a zoomed square, the traced paths are shown large, beside the map" {
   set_time_limit(10m)
-  tab = open_page()
-  tab.resize(1280, 720)
+  tab = open_page(:large)
   click_at(tab, 0.0, -150.0)
   tab.click("Pause")
   wait(3s)
@@ -506,13 +502,13 @@ test "the tour is on until someone takes over, and can be switched back on" {
 
 test "the keys zoom, release, pause and start over" {
   tab = open_tab("/")
-  for _ in 0..4 { tab.press_in(css("#table"), "+") }
+  zoom_in(tab, 4)
   tab.press("r")
-  expect tab.count(css(".levels button")) == 2
+  expect levels(tab).size == 2
   tab.press("p")
   expect tab.is_visible("Resume")
   tab.press("s")
-  expect tab.texts(css(".levels button")) == ["×1"] and tab.is_visible("Pause")
+  expect levels(tab) == ["×1"] and tab.is_visible("Pause")
 }
 
 test "a magnet can be moved without a mouse" {

@@ -1,19 +1,24 @@
 // Helpers for the tests that open the page and look at its pictures.
-import test_tabs { BrowserTab, TestColor, css, open_blank_tab, wait }
+import test_tabs { BrowserTab, TestColor, becomes_true, css, open_blank_tab, wait }
 
-pub fn open_page() -> BrowserTab {
+// The small one is quicker to draw.
+pub table WindowSize | width: Int | height: Int {
+  small              | 900        | 560
+  large              | 1280       | 720
+}
+
+pub fn open_page(window: WindowSize = :small) -> BrowserTab {
   tab = open_blank_tab()
   tab.add_gpu()
-  tab.resize(900, 560)
+  tab.resize(window.width, window.height)
   tab.set_frame_rate(4)
   tab.visit("/")
   tab.set_gpu_drawing(false)
   tab
 }
 
-pub fn open_without_tour() -> BrowserTab {
-  tab = open_page()
-  tab.resize(1280, 720)
+pub fn open_without_tour(window: WindowSize = :small) -> BrowserTab {
+  tab = open_page(window)
   tab.click("Tour by itself")
   tab
 }
@@ -24,6 +29,10 @@ pub fn look_after(tab: BrowserTab, time: Duration) {
   tab.set_gpu_drawing(true)
   wait(250ms)
   tab.set_gpu_drawing(false)
+}
+
+pub fn wait_until_all_settle(tab: BrowserTab) {
+  expect becomes_true(60s, () => tallies(tab)[0] == 0)
 }
 
 // Where a place on the table, in millimeters, is in a picture that shows the whole table.
@@ -67,6 +76,9 @@ pub fn tallies(tab: BrowserTab) -> List<Int> { tab.texts(css(".tallies b")).map(
 // The chosen slip's counts: Matters, Safe and Not known.
 pub fn verdicts(tab: BrowserTab) -> List<Int> { tab.texts(css(".slips li b")).map(to_number) }
 
+// The × buttons' labels.
+pub fn levels(tab: BrowserTab) -> List<Text> { tab.texts(css(".levels button")) }
+
 fn to_number(text: Text) -> Int { text.replace(",", "").to_int() else panic("not a number") }
 
 // The figure in the line about the caught bobs, if that's shown.
@@ -89,6 +101,15 @@ pub fn click_at(tab: BrowserTab, x_mm: F64, y_mm: F64) {
   point_to(tab, x_mm, y_mm)
   tab.pointer_down()
   tab.pointer_up()
+}
+
+// Drops a ×8 square on a tangled border of the Triangle. In a large window, that's on a whole
+// pixel.
+pub fn click_the_tangle(tab: BrowserTab) { click_at(tab, 162.96, -118.52) }
+
+// Each press of + halves the view's width.
+pub fn zoom_in(tab: BrowserTab, presses: Int) {
+  for _ in 0..presses { tab.press_in(css("#table"), "+") }
 }
 
 pub fn drag(tab: BrowserTab, from_mm: (F64, F64), to_mm: (F64, F64)) {
@@ -118,5 +139,8 @@ pub fn open_table(places: [(Int, Int)]) -> BrowserTab {
   tab
 }
 
-// These are so far apart that the middle is a hollow.
-pub const wide_triangle: List<(Int, Int)> = [(0, -200), (173, 100), (-173, 100)]
+// The tallies of three finished maps: the Triangle's, the square's that `click_the_tangle` drops,
+// and that of `samples.wide_triangle`.
+pub const triangle_tallies: List<Int> = [0, 33_800, 34_300, 34_300, 102_400]
+pub const tangle_tallies: List<Int> = [0, 24_388, 46_450, 31_562, 102_400]
+pub const wide_triangle_tallies: List<Int> = [21_334, 24_780, 28_143, 28_143, 102_400]

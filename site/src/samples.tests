@@ -19,6 +19,9 @@ pub fn rig_of(places: [(Int, Int)], friction: Friction = usual_friction) -> Rig 
 // leave the middle almost level, and from 196 mm they make a hollow of it.
 pub fn either_side(reach_mm: Int) -> List<(Int, Int)> { [(-reach_mm, 0), (reach_mm, 0)] }
 
+// These are so far apart that the middle is a deep hollow.
+pub const wide_triangle: List<(Int, Int)> = [(0, -200), (173, 100), (-173, 100)]
+
 // A square of this width, which is centered on (x, y).
 pub fn patch(width: F64, x: F64 = 0.0, y: F64 = 0.0) -> Square {
   Square { center: vec2(x, y), width }

@@ -1,14 +1,10 @@
 import test_tabs { BrowserTab, css, wait }
 import ../looking {
-  Shade, are_about, caught, look_after, open_page, open_table, seen_at, tallies, wide_triangle,
+  Shade, are_about, caught, look_after, open_page, open_table, seen_at, tallies, zoom_in,
 }
+import ../samples { magnified, wide_triangle }
 
-import ../samples { magnified }
 import ../square { whole_table }
-
-fn zoom_in(tab: BrowserTab, doublings: Int) {
-  for _ in 0..doublings { tab.press_in(css("#table"), "+") }
-}
 
 // What's seen at 400 places round the middle of the picture, which are this far apart.
 fn shades(tab: BrowserTab, gap: F64) -> List<Shade> {

@@ -1,5 +1,5 @@
 import test_tabs { BrowserTab, css, wait }
-import ../looking { Shade, click_at, look_after, open_without_tour, seen_at }
+import ../looking { Shade, click_the_tangle, look_after, open_without_tour, seen_at, zoom_in }
 import ../samples { patch }
 
 test "a map is drawn unless a finer one fills the whole picture" {
@@ -24,8 +24,8 @@ fn has_cloth(ring: [Shade]) -> Bool { ring.any(shade => shade is :violet | :blue
 
 test "the table and its inset show the chosen map's cloth, and no other" with test_tabs {
   set_time_limit(20m)
-  tab = open_without_tour()
-  click_at(tab, 162.96, -118.52)
+  tab = open_without_tour(:large)
+  click_the_tangle(tab)
   tab.click("×1")
   wait(9s)
   tab.click("Pause")
@@ -36,7 +36,7 @@ test "the table and its inset show the chosen map's cloth, and no other" with te
     expect has_cloth(ring_round(tab, 0.0, -100.0)) and has_cloth(ring_round(tab, 87.0, 50.0))
     expect has_cloth(ring_round(tab, -87.0, 50.0)) == is_round_teal
 
-    for _ in 0..4 { tab.press_in(css("#table"), "+") }
+    zoom_in(tab, 4)
     look_after(tab, 250ms)
     expect has_cloth(ring_round(tab, -87.0, 50.0, canvas: "#inset")) == is_round_teal
     for _ in 0..4 { tab.press_in(css("#table"), "-") }

@@ -1,14 +1,12 @@
 import test_tabs { BrowserTab, becomes_true, css, open_tab, wait }
 import ../looking {
-  are_about, caught, click_at, look_after, open_page, open_table, open_without_tour, seen_at,
-  tallies, undecided, verdicts, wide_triangle,
+  are_about, caught, click_at, click_the_tangle, levels, look_after, open_page, open_table,
+  open_without_tour, seen_at, tallies, tangle_tallies, triangle_tallies, undecided, verdicts,
+  wide_triangle_tallies,
 }
+import ../samples { either_side, wide_triangle }
 
 with test_tabs
-
-fn has_the_first_maps_tallies(tab: BrowserTab) -> Bool {
-  are_about(tallies(tab), [0, 33_800, 34_300, 34_300, 102_400])
-}
 
 // Waits for the five seconds that a finish may take, and draws the last frame.
 fn watch_the_finish(tab: BrowserTab) {
@@ -17,20 +15,20 @@ fn watch_the_finish(tab: BrowserTab) {
 
 test "Finish paints a cloth that still lies flat, and F then paints a finer square" {
   set_time_limit(20m)
-  tab = open_without_tour()
+  tab = open_without_tour(:large)
   tab.click("Finish")
   expect tab.is_disabled("Finish")
   watch_the_finish(tab)
-  expect has_the_first_maps_tallies(tab) and tab.is_disabled("Finish")
+  expect are_about(tallies(tab), triangle_tallies) and tab.is_disabled("Finish")
   expect seen_at(tab, 40.0, -60.0) == :coral and seen_at(tab, 6.0, 30.0) == :gold
 
   tab.press("m")
-  click_at(tab, 162.96, -118.52)
+  click_the_tangle(tab)
   expect tab.is_enabled("Finish")
   wait(2s)
   tab.press("f")
   watch_the_finish(tab)
-  expect are_about(tallies(tab), [0, 24_388, 46_450, 31_562, 102_400])
+  expect are_about(tallies(tab), tangle_tallies)
   expect are_about(verdicts(tab), [12_858, 89_542, 0])
 
   // The view is already on that square, so its button changes nothing in the picture.
@@ -44,30 +42,30 @@ test "Finish paints a cloth that still lies flat, and F then paints a finer squa
 
 test "a finish goes on when another map is chosen, and doesn't hurry that one" {
   set_time_limit(20m)
-  tab = open_without_tour()
+  tab = open_without_tour(:large)
   wait(2s)
-  click_at(tab, 162.96, -118.52)
+  click_the_tangle(tab)
   for button in ["×1", "Finish", "×8"] { tab.click(button) }
   wait(5s)
   expect tallies(tab)[0] == 102_400 and tab.is_enabled("Finish")
   tab.click("×1")
-  expect has_the_first_maps_tallies(tab) and tab.is_disabled("Finish")
+  expect are_about(tallies(tab), triangle_tallies) and tab.is_disabled("Finish")
 }
 
 test "Finish resumes a paused page" {
   set_time_limit(20m)
-  tab = open_without_tour()
+  tab = open_without_tour(:large)
   wait(3s)
   tab.click("Pause")
   tab.click("Finish")
   expect tab.is_visible("Pause")
   watch_the_finish(tab)
-  expect has_the_first_maps_tallies(tab)
+  expect are_about(tallies(tab), triangle_tallies)
 }
 
 test "pausing holds a finish still, and resuming carries on with it" {
   set_time_limit(20m)
-  tab = open_without_tour()
+  tab = open_without_tour(:large)
   tab.click("Finish")
   wait(each(0s, 1s))
   tab.click("Pause")
@@ -78,12 +76,12 @@ test "pausing holds a finish still, and resuming carries on with it" {
   expect held[0] > 0 and tallies(tab) == held and tab.is_disabled("Finish")
   tab.click("Resume")
   watch_the_finish(tab)
-  expect has_the_first_maps_tallies(tab)
+  expect are_about(tallies(tab), triangle_tallies)
 }
 
 test "a change to the table during a finish starts a release at the usual pace" {
   set_time_limit(20m)
-  tab = open_without_tour()
+  tab = open_without_tour(:large)
   tab.click("Finish")
   tab.type("Friction", "30")
   look_after(tab, 3s)
@@ -98,7 +96,7 @@ test "the tour goes on after a finish, and its next square swings at the usual p
   set_time_limit(20m)
   tab = open_page()
   tab.press("f")
-  expect becomes_true(12s, () => tab.texts(css(".levels button")) == ["×1", "×8"])
+  expect becomes_true(12s, () => levels(tab) == ["×1", "×8"])
   wait(3s)
   expect tab.is_checked("Tour by itself") and tallies(tab)[0] == 102_400
 }
@@ -108,14 +106,14 @@ test "a finish leaves only the caught bobs swinging, heaped in their hollow" {
   tab = open_table(wide_triangle)
   tab.click("Finish")
   watch_the_finish(tab)
-  expect are_about(tallies(tab), [21_334, 24_780, 28_143, 28_143, 102_400])
+  expect are_about(tallies(tab), wide_triangle_tallies)
   expect caught(tab) == some(tallies(tab)[0]) and tab.is_disabled("Finish")
   expect seen_at(tab, 0.0, 0.0) == :pale and seen_at(tab, 0.0, 30.0) == :dark
 }
 
 test "a finish settles the bobs that would have dawdled for minutes" {
   set_time_limit(40m)
-  tab = open_table([(-195, 0), (195, 0)])
+  tab = open_table(either_side(195))
   tab.click("Finish")
   watch_the_finish(tab)
   expect are_about(tallies(tab), [0, 51_200, 51_200, 102_400]) and tab.is_disabled("Finish")
@@ -123,7 +121,7 @@ test "a finish settles the bobs that would have dawdled for minutes" {
 
 test "a finish ends in a hollow that's too shallow to tell, and assigns none of its bobs" {
   set_time_limit(40m)
-  tab = open_table([(-197, 0), (197, 0)])
+  tab = open_table(either_side(197))
   tab.click("Finish")
   watch_the_finish(tab)
   final = tallies(tab)
@@ -157,13 +155,13 @@ test "a finish that leaves bobs undecided says how many, and can be pressed agai
 
 test "a finish goes on once a lost GPU is replaced" {
   set_time_limit(20m)
-  tab = open_without_tour()
+  tab = open_without_tour(:large)
   tab.click("Finish")
   wait(750ms)
   tab.lose_gpu(missing_for: 1s)
   wait(2s)
   watch_the_finish(tab)
-  expect has_the_first_maps_tallies(tab) and seen_at(tab, 40.0, -60.0) == :coral
+  expect are_about(tallies(tab), triangle_tallies) and seen_at(tab, 40.0, -60.0) == :coral
 }
 
 test "Finish stands beside Pause, and the help lists its key" {
@@ -178,16 +176,16 @@ test "Finish stands beside Pause, and the help lists its key" {
 
 test "pressing the arrangement that shows as pressed changes nothing, unlike any other" {
   set_time_limit(20m)
-  tab = open_without_tour()
+  tab = open_without_tour(:large)
   tab.type("Friction", "25")
   tab.press("f")
   wait(5s)
-  click_at(tab, 162.96, -118.52)
+  click_the_tangle(tab)
   expect tab.attribute("Triangle", "aria-pressed") == some("true")
   tab.click("Triangle")
-  expect tab.is_visible("Friction 25") and tab.texts(css(".levels button")) == ["×1", "×8"]
+  expect tab.is_visible("Friction 25") and levels(tab) == ["×1", "×8"]
   tab.click("×1")
   expect are_about(tallies(tab), [0, 35_796, 33_302, 33_302, 102_400])
   for button in ["Cross", "Triangle"] { tab.click(button) }
-  expect tab.is_visible("Friction 15") and tab.texts(css(".levels button")) == ["×1"]
+  expect tab.is_visible("Friction 15") and levels(tab) == ["×1"]
 }

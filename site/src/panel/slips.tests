@@ -1,8 +1,10 @@
 import test_tabs { BoundingBox, BrowserTab, becomes_true, css, open_tab, wait }
 import ../looking {
-  are_about, caught, click_at, look_after, open_page, open_table, open_without_tour, point_to,
-  seen_at, tallies, verdicts,
+  are_about, caught, click_at, click_the_tangle, levels, look_after, open_page, open_table,
+  open_without_tour, point_to, seen_at, tallies, tangle_tallies, triangle_tallies, verdicts,
+  wait_until_all_settle, zoom_in,
 }
+import ../samples { either_side }
 
 with test_tabs
 
@@ -26,8 +28,6 @@ fn shows_the_first_map(tab: BrowserTab) -> Bool {
 fn choose_slip(tab: BrowserTab, length: Str) { tab.click(css(".slips label", showing: length)) }
 
 fn chosen_slip(tab: BrowserTab) -> List<Text> { tab.texts(css(".slips label:has(:checked)")) }
-
-fn finish(tab: BrowserTab) { expect becomes_true(60s, () => tallies(tab)[0] == 0) }
 
 test "the switch starts off, and it and the slip last through fresh squares and other tables" {
   tab = open_tab("/")
@@ -56,8 +56,8 @@ test "a slip can be chosen without a mouse, and measuring doesn't stop the tour"
 
 test "a finished map is measured with no fresh release" {
   set_time_limit(20m)
-  tab = open_without_tour()
-  finish(tab)
+  tab = open_without_tour(:large)
+  wait_until_all_settle(tab)
   wait(2s)  // The last drops land.
   before = tallies(tab)
   tab.press("m")
@@ -93,7 +93,7 @@ test "a finished map is measured with no fresh release" {
 
 test "the counts start afresh with each release, add up and never fall, even if the GPU is lost" {
   set_time_limit(20m)
-  tab = open_without_tour()
+  tab = open_without_tour(:large)
   expect becomes_true(20s, () => tallies(tab)[0] < 90_000)
   tab.click("Pause")
   tab.press("m")
@@ -117,17 +117,17 @@ test "the counts start afresh with each release, add up and never fall, even if 
   expect shows_the_first_map(tab)
   tab.type("Friction", "30")
   expect verdicts(tab) == [0, 0, 102_400]
-  finish(tab)
+  wait_until_all_settle(tab)
   expect are_about(verdicts(tab), [9_498, 92_902, 0])
 }
 
 test "a finer square is measured in its own stitches" {
   set_time_limit(20m)
-  tab = open_without_tour()
+  tab = open_without_tour(:large)
   tab.press("m")
   choose_slip(tab, "1.2 cm")
-  click_at(tab, 162.96, -118.52)
-  finish(tab)
+  click_the_tangle(tab)
+  wait_until_all_settle(tab)
   expect chart_reads(
     tab,
     ["188 µm", "375 µm", "750 µm", "1.5 mm", "3.0 mm"],
@@ -138,25 +138,25 @@ test "a finer square is measured in its own stitches" {
 
 test "a map that was left unfinished has its own figures as soon as it's chosen" {
   set_time_limit(20m)
-  tab = open_without_tour()
+  tab = open_without_tour(:large)
   wait(5s)
   expect tallies(tab)[0] > 51_200
-  click_at(tab, 162.96, -118.52)
+  click_the_tangle(tab)
   wait(60s)
   tab.click("×1")
   expect tab.attribute("×1", "aria-pressed") == some("true")
   expect tab.has_text(css("#scale"), "48 cm wide")
-  expect are_about(tallies(tab), [0, 33_800, 34_300, 34_300, 102_400])
+  expect are_about(tallies(tab), triangle_tallies)
   tab.press("m")
   expect shows_the_first_map(tab)
   tab.click("×8")
-  expect are_about(tallies(tab), [0, 24_388, 46_450, 31_562, 102_400])
+  expect are_about(tallies(tab), tangle_tallies)
   expect are_about(verdicts(tab), [12_858, 89_542, 0])
 }
 
 test "bobs in a hollow that's too shallow to tell leave their starts not known" {
   set_time_limit(40m)
-  tab = open_table([(-197, 0), (197, 0)])
+  tab = open_table(either_side(197))
   wait(60s)
   tab.press("m")
   expect are_about(tallies(tab)[..1], [34_148]) and caught(tab) is none
@@ -190,12 +190,12 @@ fn open_crowded(width: Int, height: Int) -> BrowserTab {
   tab.resize(width, height)
   for _ in 0..3 { tab.click("Add a magnet") }
   for doublings in [9, 1, 1, 1] {
-    for _ in 0..doublings { tab.press_in(css("#table"), "+") }
+    zoom_in(tab, doublings)
     tab.press("r")
   }
 
   tab.press("m")
-  expect tab.texts(css(".levels button")) == ["×1", "×512", "×1,024", "×2,048", "×4,096"]
+  expect levels(tab) == ["×1", "×512", "×1,024", "×2,048", "×4,096"]
   tab
 }
 
@@ -218,7 +218,7 @@ test "in a 1280 by 720 window, six magnets and five × buttons fit with the swit
   set_time_limit(5m)
   tab = open_crowded(1280, 720)
   tab.press("t")
-  for level in tab.texts(css(".levels button")) {
+  for level in levels(tab) {
     tab.click(level)
 
     // The panel has 16 pixels of padding at its foot, and a trace's story can take one more line.

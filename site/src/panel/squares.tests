@@ -1,15 +1,16 @@
 import test_tabs { BrowserTab, css, wait }
-import ../looking { are_about, click_at, open_without_tour, point_to, tallies }
+import ../looking {
+  are_about, click_at, click_the_tangle, levels, open_without_tour, point_to, tallies,
+  tangle_tallies, triangle_tallies,
+}
 
 with test_tabs
 
-fn levels(tab: BrowserTab) -> List<Text> { tab.texts(css(".levels button")) }
-
 // Finishes the whole table's map and a ×8 one, and lets the view arrive there.
 fn open_two_maps() -> BrowserTab {
-  tab = open_without_tour()
+  tab = open_without_tour(:large)
   tab.press("f")
-  click_at(tab, 162.96, -118.52)
+  click_the_tangle(tab)
   tab.press("f")
   wait(5s)
   tab
@@ -30,7 +31,7 @@ test "Release here drops the same square again while the view has pulled back to
   expect levels(tab) == ["×1", "×8", "×64"] and tallies(tab)[0] == 102_400
   expect tab.attribute("×64", "aria-pressed") == some("true")
   tab.click("×8")
-  expect are_about(tallies(tab), [0, 24_388, 46_450, 31_562, 102_400])
+  expect are_about(tallies(tab), tangle_tallies)
 }
 
 test "R keeps a map that's slightly zoomed in on, and drops a square half as wide" {
@@ -47,7 +48,7 @@ test "R keeps a map that's slightly zoomed in on, and drops a square half as wid
   expect levels(tab) == ["×1", "×2"] and tab.has_text(css("#scale"), "24 cm wide")
 
   tab.click("×1")
-  expect are_about(tallies(tab), [0, 33_800, 34_300, 34_300, 102_400])
+  expect are_about(tallies(tab), triangle_tallies)
   wait(5s)
   tab.press("r")
   expect levels(tab) == ["×1"] and tallies(tab)[0] == 102_400
