@@ -1,19 +1,18 @@
 import test_tabs { BrowserTab, becomes_true, css, open_tab, wait }
 import vectors { vec2 }
-import ./looking {
-  Shade, are_about, brightness_at, caught, click_at, drag, levels, look_after, open_page,
-  open_table, open_without_tour, point_to, seen_at, tallies, triangle_tallies, verdicts,
-  wait_until_all_settle, wide_triangle_tallies, zoom_in,
-}
-import ./samples { either_side, rig_of, triangle, wide_triangle }
-
 import ./dyes { dyes }
 import ./fate { MagnetId }
 import ./layout { Spot }
 import ./pair { Pair }
 import ./pendulum { Field }
 import ./presets { Preset }
+import ./samples { either_side, rig_of, triangle, wide_triangle }
 import ./square { whole_table }
+import ./page_tests/helpers {
+  Shade, are_about, brightness_at, caught, click_at, drag, levels, look_after, open_page,
+  open_table, open_without_tour, point_to, seen_at, tallies, triangle_tallies, verdicts,
+  wait_until_all_settle, wide_triangle_tallies, zoom_in,
+}
 
 with test_tabs
 

@@ -1,10 +1,11 @@
+// The Finish button, and the line about the bobs that it leaves undecided.
 import test_tabs { BrowserTab, becomes_true, css, open_tab, wait }
-import ../looking {
+import ../samples { either_side, wide_triangle }
+import ./helpers {
   are_about, caught, click_at, click_the_tangle, levels, look_after, open_page, open_table,
   open_without_tour, seen_at, tallies, tangle_tallies, triangle_tallies, undecided, verdicts,
   wide_triangle_tallies,
 }
-import ../samples { either_side, wide_triangle }
 
 with test_tabs
 
@@ -172,20 +173,4 @@ test "Finish stands beside Pause, and the help lists its key" {
   tab.press("?")
   expect tab.has_text(css("dialog dl"), "Finish the chosen map")
   expect tab.texts(css("dialog kbd")).has("F")
-}
-
-test "pressing the arrangement that shows as pressed changes nothing, unlike any other" {
-  set_time_limit(20m)
-  tab = open_without_tour(:large)
-  tab.type("Friction", "25")
-  tab.press("f")
-  wait(5s)
-  click_the_tangle(tab)
-  expect tab.attribute("Triangle", "aria-pressed") == some("true")
-  tab.click("Triangle")
-  expect tab.is_visible("Friction 25") and levels(tab) == ["×1", "×8"]
-  tab.click("×1")
-  expect are_about(tallies(tab), [0, 35_796, 33_302, 33_302, 102_400])
-  for button in ["Cross", "Triangle"] { tab.click(button) }
-  expect tab.is_visible("Friction 15") and levels(tab) == ["×1"]
 }

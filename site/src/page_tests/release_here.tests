@@ -1,5 +1,6 @@
+// The Release here button.
 import test_tabs { BrowserTab, css, wait }
-import ../looking {
+import ./helpers {
   are_about, click_at, click_the_tangle, levels, open_without_tour, point_to, tallies,
   tangle_tallies, triangle_tallies,
 }

@@ -1,4 +1,5 @@
-// Helpers for the tests that open the page and look at its pictures.
+// Helpers for the tests in this folder, which open the page, use it, and read its panel and
+// pictures.
 import test_tabs { BrowserTab, TestColor, becomes_true, css, open_blank_tab, wait }
 
 // The small one is quicker to draw.
