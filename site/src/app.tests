@@ -1,17 +1,14 @@
 import test_tabs { BrowserTab, becomes_true, css, open_tab, wait }
 import vectors { vec2 }
-import ./dyes { dyes }
 import ./fate { MagnetId }
-import ./layout { Spot }
 import ./pair { Pair }
 import ./pendulum { Field }
-import ./presets { Preset }
 import ./samples { either_side, rig_of, triangle, wide_triangle }
 import ./square { whole_table }
 import ./page_tests/helpers {
-  Shade, are_about, brightness_at, caught, click_at, drag, levels, look_after, open_page,
+  Shade, adds_up, are_about, brightness_at, caught, click_at, levels, look_after, open_page,
   open_table, open_without_tour, point_to, seen_at, tallies, triangle_tallies, verdicts,
-  wait_until_all_settle, wide_triangle_tallies, zoom_in,
+  wide_triangle_tallies, zoom_in,
 }
 
 with test_tabs
@@ -56,8 +53,6 @@ fn outlined_squares(tab: BrowserTab) -> List<(F64, F64)> {
   }))
 }
 
-fn adds_up(figures: [Int]) -> Bool { figures[..figures.size - 1].sum() == 102_400 }
-
 fn says_all_are_caught(tab: BrowserTab) -> Bool {
   tab.is_visible("{tallies(tab)[0].with_commas()} of these are caught between the magnets.")
 }
@@ -68,10 +63,6 @@ fn is_marked(tab: BrowserTab, x: F64, y: F64) -> Bool {
     [12.0, 20.0, 30.0].all(out => seen_at(tab, x + across * out, y + down * out) == :pale)
       and seen_at(tab, x + (across + down) * 12.0, y + (down - across) * 12.0) != :pale
   })
-}
-
-test "a browser with no GPU is told what the page needs" {
-  expect open_tab("/").is_visible("This page needs a browser that has WebGPU.")
 }
 
 test "three magnets stand on a dark table" {
@@ -281,36 +272,6 @@ test "the line and the mark go when the magnets are put back, and don't return" 
   expect are_about(tallies(tab), triangle_tallies)
 }
 
-const tables_with_hollows: List<List<(Int, Int)>> = [
-  [(-200, -200), (200, 200)],
-  wide_triangle,
-  [(-200, -200), (200, 200), (200, -200), (-200, 200)],
-  [(-194, -189), (172, -92), (197, 188), (-186, -111), (-56, 194)],
-  [(-200, -200), (200, 200), (200, -200), (-200, 200), (130, 200), (-130, -200)],
-]
-
-test "in a 1280 by 720 window the panel fits with the line, which moves no button" {
-  set_time_limit(20m)
-  magnets = each(2..=6)
-  tab = open_table(tables_with_hollows[magnets - 2])
-
-  // Every bob of this square is caught, which makes the line as long as it can be.
-  click_at(tab, 0.0, 0.0)
-  tab.resize(1280, 720)
-  buttons = tab.bounding_boxes(css("aside button"))
-  expect caught(tab) is none and becomes_true(10s, () => caught(tab) == some(102_400))
-  expect tab.bounding_boxes(css("aside button")) == buttons
-
-  // The panel has 16 pixels of padding at its foot.
-  foot = tab.bounding_box(css("aside footer"))
-  expect foot.y + foot.height + 16.0 <= 720.0 and not tab.overflows_horizontally(css("aside"))
-
-  rows = tab.bounding_boxes(css(".tallies li"))
-  (line, list) = (tab.bounding_box(css(".tallies small")), tab.bounding_box(css(".tallies")))
-  expect rows.size == magnets + 2 and rows[0].y + 14.0 < line.y < rows[1].y - 12.0
-  expect rows.all(row => row.y + row.height <= list.y + list.height + 0.1)
-}
-
 test "bobs that dawdle in an almost level middle are swung on until they settle" {
   set_time_limit(20m)
   tab = open_table(either_side(195))
@@ -319,81 +280,6 @@ test "bobs that dawdle in an almost level middle are swung on until they settle"
   always(() => caught(tab) is none, () => wait(105s))
   [swinging, coral, gold, _] = tallies(tab) else panic("there should be four rows")
   expect swinging < 600 and are_about([coral, gold], [51_050, 51_050])
-}
-
-test "the picture and the count go on after the GPU is lost" {
-  set_time_limit(10m)
-  tab = open_page()
-  wait(2s)
-  tab.lose_gpu(missing_for: 1s)
-  look_after(tab, 10s)
-  expect seen_at(tab, 0.0, -100.0) == :coral
-  expect tallies(tab).all(count => count > 0) and tallies(tab)[..4].sum() == 102_400
-}
-
-test "no bob is taken off a tally while a lost GPU is replaced" {
-  set_time_limit(10m)
-  tab = open_page()
-  wait(12s)
-  before = tallies(tab)[0]
-  tab.lose_gpu(missing_for: 1s)
-  always(() => tallies(tab)[0] <= before, () => wait(4s))
-  expect tallies(tab)[0] < before
-}
-
-test "a magnet can be dragged, and another added" {
-  set_time_limit(10m)
-  tab = open_page()
-  drag(tab, (87.0, 50.0), (165.0, -165.0))
-  tab.click("Add a magnet")
-  tab.click("Pause")  // This keeps the cloth faint, since it has violet in it too.
-  look_after(tab, 1s)
-  expect seen_at(tab, 165.0, -165.0) == :gold and seen_at(tab, 87.0, 50.0) != :gold
-  expect seen_at(tab, 0.0, 120.0) == :violet
-  expect brightness_at(tab, 0.0, 120.0) > 2 * brightness_at(tab, 15.0, 135.0)
-}
-
-test "there's a tally for each magnet on the table" {
-  tab = open_tab("/")
-  tab.click("Star")
-  expect tab.texts(css(".tallies li"))[1..6]
-    == ["Coral 0", "Gold 0", "Teal 0", "Violet 0", "Mint 0"]
-  for _ in 0..3 { tab.click("Remove a magnet") }
-  expect tallies(tab) == [102_400, 0, 0, 102_400] and tab.is_disabled("Remove a magnet")
-}
-
-test "the friction's value is shown beside its slider" {
-  tab = open_tab("/")
-  expect tab.is_visible("Friction 15")
-  tab.click("Star")
-  expect tab.is_visible("Friction 21")
-  tab.type("Friction", "30")
-  expect tab.is_visible("Friction 30") and tab.attribute("Friction", "max") == some("30")
-}
-
-test "each of six magnets gets its share of the bobs" {
-  set_time_limit(10m)
-  tab = open_page()
-  for _ in 0..3 { tab.click("Add a magnet") }
-  wait_until_all_settle(tab)
-  expect are_about(tallies(tab), [0, 14_126, 28_887, 28_887, 13_148, 8_676, 8_676, 102_400])
-  expect caught(tab) is none
-}
-
-test "the figures add up at every frame, as the table is changed under a count" {
-  set_time_limit(10m)
-  tab = open_page()
-  expect becomes_true(20s, () => tallies(tab)[3] > 0)
-  always(
-    () => adds_up(tallies(tab)),
-    () => {
-      tab.click("Remove a magnet")
-      wait(1s)
-      expect tallies(tab) == [102_400, 0, 0, 102_400]
-      wait(9s)
-      expect tallies(tab).all(count => count > 0)
-    },
-  )
 }
 
 test "a square that's released inside a painted area is blank until its own bobs settle" {
@@ -443,138 +329,6 @@ test "the view pulls back to follow a small square, while the inset rides along 
   expect brightness_at(tab, 0.0, 30.0) > brightness_at(tab, 6.0, 30.0) + 20  // This is the string.
   expect seen_at(tab, 0.0, 0.0, canvas: "#inset") != :dark
   expect seen_at(tab, 250.0, 250.0, canvas: "#inset") == :dark
-}
-
-test "two neighbors are traced from the pointer, in the colors of where they end" {
-  set_time_limit(10m)
-  tab = open_page()
-  tab.click("Pause")
-  tab.click("Trace two bobs")
-  point_to(tab, -0.7, -150.5)
-  look_after(tab, 1s)
-  expect tab.texts(css("#hint"))
-    == ["Two bobs start 1.5 mm apart. One ends at Gold, and the other at Teal."]
-  expect any y in 8..20 { seen_at(tab, -45.0, F64(y)) == :teal }
-  expect any y in 8..20 { seen_at(tab, 45.0, F64(y)) == :gold }
-  expect seen_at(tab, -0.7, -153.0) == :pale  // This is the bead at their start.
-
-  tab.click("Drop a square")
-  expect tab.has_text(css("#hint"), "Click a tangled border")
-}
-
-test "in a zoomed square, the traced paths are shown large, beside the map" {
-  set_time_limit(10m)
-  tab = open_page(:large)
-  click_at(tab, 0.0, -150.0)
-  tab.click("Pause")
-  wait(3s)
-  small = tab.bounding_box(css("#inset"))
-  tab.click("Trace two bobs")
-  point_to(tab, -0.7, 0.0)
-  look_after(tab, 250ms)
-  expect tab.texts(css("#hint")) == ["Two bobs start 188 µm apart. Both end at Coral."]
-  (map, inset) = (tab.bounding_box(css("#table")), tab.bounding_box(css("#inset")))
-  expect inset.width > 450.0 and map.width > 450.0 and map.x + map.width <= inset.x
-
-  // They swing together down the middle of the table, which is still bare.
-  for y in [-60.0, -20.0, 20.0] {
-    expect seen_at(tab, 0.0, y, canvas: "#inset") == :pale
-    expect seen_at(tab, 150.0, y, canvas: "#inset") == :dark
-  }
-
-  tab.click("Drop a square")
-  expect tab.bounding_box(css("#inset")) == small
-}
-
-test "the tour is on until someone takes over, and can be switched back on" {
-  set_time_limit(10m)
-  tab = open_page()
-  wait(500ms)
-  expect tab.is_checked("Tour by itself")
-  tab.click("Row")
-  wait(500ms)
-  expect not tab.is_checked("Tour by itself")
-  tab.click("Tour by itself")
-  wait(500ms)
-  expect tab.is_checked("Tour by itself")
-}
-
-test "the keys zoom, release, pause and start over" {
-  tab = open_tab("/")
-  zoom_in(tab, 4)
-  tab.press("r")
-  expect levels(tab).size == 2
-  tab.press("p")
-  expect tab.is_visible("Resume")
-  tab.press("s")
-  expect levels(tab) == ["×1"] and tab.is_visible("Pause")
-}
-
-test "a magnet can be moved without a mouse" {
-  tab = open_tab("/")
-  tab.press_in("Move Gold", "right")
-  expect tab.attribute("Triangle", "aria-pressed") == some("false")
-  tab.press("left")
-  expect tab.attribute("Triangle", "aria-pressed") == some("true")
-}
-
-table Arrow | x: Int | y: Int {
-  left      | -1     | 0
-  right     | 1      | 0
-  up        | 0      | -1
-  down      | 0      | 1
-}
-
-test "the keys can take any magnet any way that a drag can, to the millimeter" (
-  preset: Preset,
-  presses: [(MagnetId, Arrow, Bool); 12],
-) {
-  set_time_limit(2m)
-  tab = open_tab("/")
-  tab.click(preset.label)
-  var dragged = preset.layout()
-  for (magnet, arrow, is_fine) in presses {
-    from = dragged.spots.get(magnet) else continue
-    (key, mm) = if is_fine { ("shift+{arrow.name}", 1) } else { ("{arrow.name}", 10) }
-    dragged.move(magnet, Spot.nearest(F64(from.x + arrow.x * mm), F64(from.y + arrow.y * mm)))
-    (name, to) = (dyes[magnet].name, dragged.spots[magnet])
-    tab.press_in("Move {name}", key)
-    expect tab.attribute("Move {name}", "title")
-      == some("{name} is at ({to.x}, {to.y}) mm. The arrow keys move it.")
-  }
-}
-
-test "two bobs can be traced without a mouse" {
-  tab = open_tab("/")
-  for key in ["+", "+", "up", "up"] { tab.press_in(css("#table"), key) }
-  tab.press("t")
-  expect tab.texts(css("#hint")) == ["Two bobs start 1.5 mm apart. Both end at Coral."]
-}
-
-test "the help says when a bob has settled, when it's caught, and what the verdicts mean" {
-  tab = open_tab("/")
-  tab.press("?")
-  expect tab.has_text(css("dialog"), "within 2.5 cm of one magnet")
-  expect tab.has_text(css("dialog"), "The line under Swinging says how many are caught")
-  expect tab.texts(css("dialog strong")) == ["Matters", "Safe", "Not known"]
-  expect tab.has_text(css("dialog"), "the start and all its partners have the same ending")
-  tab.click("Close")
-  expect tab.count(css("dialog")) == 0
-}
-
-test "in a 1280 by 720 window the help is seen whole" {
-  tab = open_tab("/")
-  tab.resize(1280, 720)
-  tab.press("?")
-  (dialog, words) = (tab.bounding_box(css("dialog")), tab.bounding_box(css("dialog .stack")))
-  expect dialog.y < words.y and words.y + words.height < dialog.y + dialog.height <= 720.0
-}
-
-test "on a phone the help opens at its start" {
-  tab = open_tab("/")
-  tab.resize(390, 700)
-  tab.press("?")
-  expect tab.bounding_box(css("dialog")).y < tab.bounding_box(css("dialog h2")).y
 }
 
 test "drops of dye fly in from their magnet's side, ahead of the paint" {

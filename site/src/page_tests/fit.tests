@@ -1,6 +1,7 @@
 // Whether the panel and the slips' chart fit the window.
-import test_tabs { BoundingBox, BrowserTab, css, open_tab }
-import ./helpers { levels, zoom_in }
+import test_tabs { BoundingBox, BrowserTab, becomes_true, css, open_tab }
+import ../samples { wide_triangle }
+import ./helpers { caught, click_at, levels, open_table, zoom_in }
 
 with test_tabs
 
@@ -51,4 +52,34 @@ test "in a 1280 by 720 window, six magnets and five × buttons fit with the swit
     expect foot.y + foot.height + 16.0 <= 720.0 and foot.y - (setup.y + setup.height) >= 20.0 + 9.6
     expect not tab.overflows_horizontally(css("aside"))
   }
+}
+
+const tables_with_hollows: List<List<(Int, Int)>> = [
+  [(-200, -200), (200, 200)],
+  wide_triangle,
+  [(-200, -200), (200, 200), (200, -200), (-200, 200)],
+  [(-194, -189), (172, -92), (197, 188), (-186, -111), (-56, 194)],
+  [(-200, -200), (200, 200), (200, -200), (-200, 200), (130, 200), (-130, -200)],
+]
+
+test "in a 1280 by 720 window the panel fits with the line, which moves no button" {
+  set_time_limit(20m)
+  magnets = each(2..=6)
+  tab = open_table(tables_with_hollows[magnets - 2])
+
+  // Every bob of this square is caught, which makes the line as long as it can be.
+  click_at(tab, 0.0, 0.0)
+  tab.resize(1280, 720)
+  buttons = tab.bounding_boxes(css("aside button"))
+  expect caught(tab) is none and becomes_true(10s, () => caught(tab) == some(102_400))
+  expect tab.bounding_boxes(css("aside button")) == buttons
+
+  // The panel has 16 pixels of padding at its foot.
+  foot = tab.bounding_box(css("aside footer"))
+  expect foot.y + foot.height + 16.0 <= 720.0 and not tab.overflows_horizontally(css("aside"))
+
+  rows = tab.bounding_boxes(css(".tallies li"))
+  (line, list) = (tab.bounding_box(css(".tallies small")), tab.bounding_box(css(".tallies")))
+  expect rows.size == magnets + 2 and rows[0].y + 14.0 < line.y < rows[1].y - 12.0
+  expect rows.all(row => row.y + row.height <= list.y + list.height + 0.1)
 }

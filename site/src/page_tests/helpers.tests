@@ -74,6 +74,8 @@ fn shade_of(color: TestColor) -> Shade {
 // The figures in the list of tallies: those swinging, those at each magnet, and those released.
 pub fn tallies(tab: BrowserTab) -> List<Int> { tab.texts(css(".tallies b")).map(to_number) }
 
+pub fn adds_up(figures: [Int]) -> Bool { figures[..figures.size - 1].sum() == 102_400 }
+
 // The chosen slip's counts: Matters, Safe and Not known.
 pub fn verdicts(tab: BrowserTab) -> List<Int> { tab.texts(css(".slips li b")).map(to_number) }
 
