@@ -8,6 +8,19 @@ import ./helpers {
 
 with test_tabs
 
+test "the handkerchief is laid flat, and then draws in and folds" {
+  set_time_limit(10m)
+  tab = open_page()
+  look_after(tab, 1s)
+  expect seen_at(tab, -232.0, 232.0) == :blue and seen_at(tab, 232.0, -232.0) == :blue
+  expect seen_at(tab, 210.0, 15.0) == :pale  // This is the stripe round its border.
+  expect seen_at(tab, 135.0, 15.0) == :violet
+
+  look_after(tab, 3s)
+  expect seen_at(tab, -232.0, 232.0) == :dark
+  expect seen_at(tab, 0.0, -50.0) != :dark
+}
+
 // What's seen at 400 places round the middle of the picture, which are this far apart.
 fn shades(tab: BrowserTab, gap: F64) -> List<Shade> {
   List.filled_by(400, k => seen_at(tab, (F64(k % 20) - 9.3) * gap, (F64(k / 20) - 9.3) * gap))
