@@ -2,7 +2,7 @@
 import test_tabs { BrowserTab, becomes_true, css, open_tab, wait }
 import ../samples { either_side, wide_triangle }
 import ./helpers {
-  are_about, caught, click_at, click_the_tangle, levels, look_after, open_page, open_table,
+  are_about, caught, click_at, click_the_tangle, drag, levels, look_after, open_page, open_table,
   open_without_tour, seen_at, tallies, tangle_tallies, triangle_tallies, undecided, verdicts,
   wide_triangle_tallies,
 }
@@ -173,4 +173,22 @@ test "Finish stands beside Pause, and the help lists its key" {
   tab.press("?")
   expect tab.has_text(css("dialog dl"), "Finish the chosen map")
   expect tab.texts(css("dialog kbd")).has("F")
+}
+
+test "bobs in a shallow well are called undecided only after a finish, and until starting over" {
+  set_time_limit(40m)
+
+  // Coral goes last, since its place is too close to where Gold starts.
+  tab = open_table([(0, -100), (191, 3), (124, -51), (90, 105)])
+  drag(tab, (0.0, -100.0), (119.0, 22.0))
+  tab.type("Friction", "30")
+  wait(40s)
+  expect are_about(tallies(tab), [2, 90_019, 0, 7_653, 4_726, 102_400]) and tallies(tab)[0] > 0
+  expect tab.count(css(".tallies small")) == 0 and tab.is_enabled("Finish")
+
+  tab.press("f")
+  wait(6s)
+  expect undecided(tab) == some(tallies(tab)[0]) and tab.is_enabled("Finish")
+  tab.press("s")
+  expect tab.count(css(".tallies small")) == 0 and tallies(tab)[0] == 102_400
 }

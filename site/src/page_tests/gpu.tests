@@ -27,3 +27,16 @@ test "no bob is taken off a tally while a lost GPU is replaced" {
   always(() => tallies(tab)[0] <= before, () => wait(4s))
   expect tallies(tab)[0] < before
 }
+
+test "the page asks for WebGPU while a lost GPU stays away, and recovers when it's back" {
+  set_time_limit(10m)
+  plea = "This page needs a browser that has WebGPU."
+  tab = open_page()
+  wait(1s)
+  expect not tab.is_visible(plea)
+  tab.lose_gpu(missing_for: 10s)
+  wait(9s)
+  expect tab.is_visible(plea)
+  look_after(tab, 5s)
+  expect not tab.is_visible(plea) and seen_at(tab, 0.0, -100.0) == :coral
+}

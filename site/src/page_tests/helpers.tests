@@ -8,11 +8,12 @@ pub table WindowSize | width: Int | height: Int {
   large              | 1280       | 720
 }
 
-pub fn open_page(window: WindowSize = :small) -> BrowserTab {
+pub fn open_page(window: WindowSize = :small, reduces_motion: Bool = false) -> BrowserTab {
   tab = open_blank_tab()
   tab.add_gpu()
   tab.resize(window.width, window.height)
   tab.set_frame_rate(4)
+  tab.set_reduced_motion(reduces_motion)
   tab.visit("/")
   tab.set_gpu_drawing(false)
   tab
@@ -81,6 +82,10 @@ pub fn verdicts(tab: BrowserTab) -> List<Int> { tab.texts(css(".slips li b")).ma
 
 // The × buttons' labels.
 pub fn levels(tab: BrowserTab) -> List<Text> { tab.texts(css(".levels button")) }
+
+pub fn is_pressed(tab: BrowserTab, button: Str) -> Bool {
+  tab.attribute(button, "aria-pressed") == some("true")
+}
 
 fn to_number(text: Text) -> Int { text.replace(",", "").to_int() else panic("not a number") }
 

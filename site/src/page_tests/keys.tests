@@ -1,10 +1,10 @@
 // The keys for the view, the lesson and the magnets.
-import test_tabs { open_tab }
+import test_tabs { css, open_tab }
 import ../dyes { dyes }
 import ../fate { MagnetId }
 import ../layout { Spot }
 import ../presets { Preset }
-import ./helpers { levels, zoom_in }
+import ./helpers { is_pressed, levels, zoom_in }
 
 with test_tabs
 
@@ -24,7 +24,7 @@ test "a magnet can be moved without a mouse" {
   tab.press_in("Move Gold", "right")
   expect tab.attribute("Triangle", "aria-pressed") == some("false")
   tab.press("left")
-  expect tab.attribute("Triangle", "aria-pressed") == some("true")
+  expect is_pressed(tab, "Triangle")
 }
 
 table Arrow | x: Int | y: Int {
@@ -50,5 +50,16 @@ test "the keys can take any magnet any way that a drag can, to the millimeter" (
     tab.press_in("Move {name}", key)
     expect tab.attribute("Move {name}", "title")
       == some("{name} is at ({to.x}, {to.y}) mm. The arrow keys move it.")
+  }
+}
+
+test "holding P or M flips it at every repeat" {
+  (key, when_on) = each(("p", "Resume"), ("m", "How often a slip matters"))
+  tab = open_tab("/")
+  tab.focus(css("#table"))
+  tab.key_down(key)
+  for is_on in [true, false, true] {
+    expect tab.is_visible(when_on) == is_on
+    tab.key_repeat(key)
   }
 }

@@ -1,7 +1,7 @@
 // The Release here button.
 import test_tabs { BrowserTab, css, wait }
 import ./helpers {
-  are_about, click_at, click_the_tangle, levels, open_without_tour, point_to, tallies,
+  are_about, click_at, click_the_tangle, is_pressed, levels, open_without_tour, point_to, tallies,
   tangle_tallies, triangle_tallies,
 }
 
@@ -30,7 +30,7 @@ test "Release here drops the same square again while the view has pulled back to
   expect tab.has_text(css("#caption"), "Riding along")
   tab.click("Release here")
   expect levels(tab) == ["×1", "×8", "×64"] and tallies(tab)[0] == 102_400
-  expect tab.attribute("×64", "aria-pressed") == some("true")
+  expect is_pressed(tab, "×64")
   tab.click("×8")
   expect are_about(tallies(tab), tangle_tallies)
 }

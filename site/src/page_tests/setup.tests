@@ -1,7 +1,7 @@
 // Setting up the table: the magnets, the arrangements and the friction.
 import test_tabs { open_tab, wait }
 import ./helpers {
-  are_about, brightness_at, click_the_tangle, drag, levels, look_after, open_page,
+  are_about, brightness_at, click_the_tangle, drag, is_pressed, levels, look_after, open_page,
   open_without_tour, seen_at, tallies,
 }
 
@@ -14,7 +14,7 @@ test "pressing the arrangement that shows as pressed changes nothing, unlike any
   tab.press("f")
   wait(5s)
   click_the_tangle(tab)
-  expect tab.attribute("Triangle", "aria-pressed") == some("true")
+  expect is_pressed(tab, "Triangle")
   tab.click("Triangle")
   expect tab.is_visible("Friction 25") and levels(tab) == ["×1", "×8"]
   tab.click("×1")

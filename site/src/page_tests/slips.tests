@@ -2,7 +2,7 @@
 import test_tabs { BrowserTab, becomes_true, css, open_tab, wait }
 import ../samples { either_side }
 import ./helpers {
-  are_about, caught, click_at, click_the_tangle, look_after, open_page, open_table,
+  are_about, caught, click_at, click_the_tangle, is_pressed, look_after, open_page, open_table,
   open_without_tour, point_to, seen_at, tallies, tangle_tallies, triangle_tallies, verdicts,
   wait_until_all_settle,
 }
@@ -145,7 +145,7 @@ test "a map that was left unfinished has its own figures as soon as it's chosen"
   click_the_tangle(tab)
   wait(60s)
   tab.click("×1")
-  expect tab.attribute("×1", "aria-pressed") == some("true")
+  expect is_pressed(tab, "×1")
   expect tab.has_text(css("#scale"), "48 cm wide")
   expect are_about(tallies(tab), triangle_tallies)
   tab.press("m")
@@ -179,4 +179,20 @@ test "a trace uses the chosen slip, until the switch is off" {
     == ["Two bobs start 1.2 cm apart. One ends at Gold, and the other at Teal."]
   tab.press("m")
   expect tab.texts(css("#hint")) == ["Two bobs start 1.5 mm apart. Both end at Gold."]
+}
+
+test "each arrangement is measured afresh, once it's finished" {
+  set_time_limit(20m)
+  tab = open_without_tour()
+  tab.click("Scatter")
+  for key in ["m", "f"] { tab.press(key) }
+  wait(5s)
+  expect are_about(tallies(tab), [0, 20_601, 17_030, 48_822, 15_947, 102_400])
+  expect are_about(verdicts(tab), [37_732, 64_668, 0])
+
+  tab.click("Star")
+  tab.press("f")
+  wait(5s)
+  expect are_about(tallies(tab), [0, 21_198, 20_254, 20_347, 20_347, 20_254, 102_400])
+  expect are_about(verdicts(tab), [48_300, 54_100, 0])
 }

@@ -1,7 +1,8 @@
 // Dropping a finer square with a click, following it, and choosing among the maps.
-import test_tabs { css, open_tab }
+import test_tabs { css, open_tab, wait }
 import ./helpers {
-  brightness_at, click_at, levels, look_after, open_page, point_to, seen_at, tallies, zoom_in,
+  are_about, brightness_at, click_at, is_pressed, levels, look_after, open_page, open_without_tour,
+  point_to, seen_at, tallies, zoom_in,
 }
 
 with test_tabs
@@ -65,4 +66,33 @@ test "a × button chooses its map and shows as pressed, and a fresh release choo
   tab.click("×1")
   for key in ["+", "left"] { tab.press_in(css("#table"), key) }
   expect tab.texts(pressed) == ["×1"] and tab.has_text(css("#scale"), "48 cm wide")
+}
+
+test "a square that's dropped by the table's corner is slid onto the table" {
+  set_time_limit(20m)
+  tab = open_without_tour()
+  click_at(tab, 235.0, 235.0)
+  expect levels(tab) == ["×1", "×8"] and tab.has_text(css("#scale"), "It’s 6.0 cm wide")
+  tab.press("f")
+  look_after(tab, 5s)
+  expect are_about(tallies(tab), [0, 31_806, 39_728, 30_866, 102_400])
+
+  // The view is on that square, and the inset outlines it, 30 mm each way from (210, 210).
+  for (x, y) in [(180.0, 210.0), (240.0, 210.0), (210.0, 180.0), (210.0, 240.0)] {
+    expect seen_at(tab, x, y, canvas: "#inset") == :pale
+  }
+}
+
+test "a click in the finest square drops another that's as fine, in its place" {
+  set_time_limit(20m)
+  tab = open_without_tour()
+  zoom_in(tab, 9)
+  tab.press("r")
+  for (level, x, y) in [("×512", 0.0, 0.0), ("×4,096", 100.0, -60.0)] {
+    tab.click(level)
+    wait(3s)
+    click_at(tab, x, y)
+    expect levels(tab) == ["×1", "×512", "×4,096"] and is_pressed(tab, "×4,096")
+    expect tab.has_text(css("#scale"), "It’s 117 µm wide")
+  }
 }
