@@ -73,14 +73,14 @@ pub type Lesson {
       (old @earlier + [old @latest]).any(was => wider.is_same_as(was) and wider.has_figures_of(was))
     }
   }
-  // Only `finish` hurries a release, and a new one inherits no hurry.
+  // Only `finish` begins a finish, and a new release inherits none.
   claim every method except [finish] {
-    @latest.is_hurried() == (@latest.id == old @latest.id and old @latest.is_hurried())
+    @latest.has_had_a_finish() == (@latest.id == old @latest.id and old @latest.has_had_a_finish())
   }
   claim every method except [finish] {
     every wider in @earlier {
       (old @earlier + [old @latest]).any(
-        was => wider.id == was.id and wider.is_hurried() == was.is_hurried()
+        was => wider.id == was.id and wider.has_had_a_finish() == was.has_had_a_finish()
       )
     }
   }
@@ -231,7 +231,7 @@ fn Lesson.start_over_on(edit self, take rig: Rig) {
 pub fn Lesson.finish(edit self) {
   claim if old @chosen().can_be_finished() {
     not @is_paused and every kept in @releases() {
-      if kept.id == @chosen_id { kept.is_hurried() and not kept.can_be_finished() }
+      if kept.id == @chosen_id { kept.has_had_a_finish() and not kept.can_be_finished() }
     }
   } else {
     identical(self, old self)
@@ -255,7 +255,7 @@ pub fn Lesson.finish(edit self) {
   if @latest.id == @chosen_id { @latest.begin_finish() }
   for at, edit wider in @earlier {
     invariant every done in @earlier[..at] {
-      if done.id == @chosen_id { done.is_hurried() and not done.can_be_finished() }
+      if done.id == @chosen_id { done.has_had_a_finish() and not done.can_be_finished() }
     }
 
     if wider.id == @chosen_id { wider.begin_finish() }

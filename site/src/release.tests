@@ -7,25 +7,25 @@ fn run_for(edit release: Release, seconds: Int) {
   for _ in 0..seconds * 50 { release.advance(0.02) }
 }
 
-test "a release is held still at first, then swings, and at last is ripe" {
+test "a release is held still at first, then swings, and at last is worth exploring" {
   var release = Release(0, triangle(), square.whole_table)
   run_for(edit release, 1)
   expect release.steps_due() == 0
   run_for(edit release, 1)
   expect 8 < release.steps_due() < 12
-  expect not release.is_ripe()
+  expect not release.is_worth_exploring()
   run_for(edit release, 60)
-  expect release.is_ripe() and not release.is_over()
+  expect release.is_worth_exploring() and release.phase() != :stopped
 }
 
-test "a release is over soon after its last bob settles" {
+test "a release's clock stops soon after its last bob settles" {
   var release = Release(0, triangle(), square.whole_table)
   run_for(edit release, 15)
   release.record(List.filled(bob_count, Fate.settled(0)))
   run_for(edit release, 1)
-  expect not release.is_over()
+  expect release.phase() != :stopped
   run_for(edit release, 1)
-  expect release.is_over()
+  expect release.phase() == :stopped
 }
 
 test "the close-up stays tight on a tiny square as it crosses the table" {
@@ -38,7 +38,7 @@ test "the close-up stays tight on a tiny square as it crosses the table" {
   expect release.close_up().width < 0.05
 }
 
-test "the tangle in a map with bare stitches is found as soon as the map is ripe" {
+test "the tangle in a map with bare stitches is found as soon as the map is worth exploring" {
   var release = Release(0, triangle(), square.whole_table)
   var fates = List.filled_by(bob_count, k => Fate.settled(if random(k) < 0.5 { 0 } else { 1 }))
   fates[0] = :roaming
@@ -91,18 +91,35 @@ test "a map can be finished until its last drop has landed, whether or not bobs 
   expect not release.can_be_finished()
 }
 
-test "a finish is over once every bob has an ending and the drops have landed" {
+test "a release and its finish each go through their phases in order" {
+  var release = Release(0, triangle(), square.whole_table)
+  expect release.phase() == :held
+  run_for(edit release, 2)
+  expect (release.phase(), release.finish_phase()) == (:swinging, :unasked)
+  release.begin_finish()
+  run_for(edit release, 3)
+  expect (release.phase(), release.finish_phase()) == (:swinging, :hurrying)
+  run_for(edit release, 1)
+  (fate, last) = each((Fate.caught, Phase.painted), (Fate.settled(1), Phase.stopped))
+  release.record(coral_but(600, fate))
+  expect (release.phase(), release.finish_phase()) == (:landing, :winding_down)
+  run_for(edit release, 2)
+  expect (release.phase(), release.finish_phase()) == (last, :over)
+}
+
+test "a finish stops hurrying once every bob has an ending and the drops have landed" {
   var release = Release(0, triangle(), square.whole_table)
   release.begin_finish()
   run_for(edit release, 1)
   caught = each(0, 20_000)
   release.record(coral_but(caught, :caught))
   counted_at = release.clock
-  expect release.is_being_finished()
+  expect release.finish_phase() == :hurrying
   run_for(edit release, 1)
-  expect not release.is_being_finished() and not release.can_be_finished()
+  expect release.finish_phase() != :hurrying and not release.can_be_finished()
   expect counted_at + 156.0 < release.clock < 6000.0
-  expect release.is_ripe() and release.is_over() == (caught == 0)
+  expect release.is_worth_exploring()
+    and release.phase() == (if caught == 0 { :stopped } else { :painted })
 }
 
 test "a finish gives stragglers over an hour's steps, and then they go on at the usual pace" {
@@ -111,12 +128,12 @@ test "a finish gives stragglers over an hour's steps, and then they go on at the
   release.begin_finish()
   release.record(coral_but(600, :roaming))
   for _ in 0..frames_a_second * 15 / 4 { release.advance(1.0 / F64(frames_a_second)) }
-  expect release.steps_due() > 700_000 and not release.is_being_finished()
+  expect release.steps_due() > 700_000 and release.finish_phase() != :hurrying
 
   before = release.steps_due()
   run_for(edit release, 10)
   expect 1299 <= release.steps_due() - before <= 1301
-  expect not release.is_over() and release.can_be_finished()
+  expect release.phase() != :stopped and release.can_be_finished()
 }
 
 test "a finish takes fewer steps in a frame while many bobs are swinging" {
@@ -136,7 +153,7 @@ test "a count from partway through a finish doesn't decide where the tangle is" 
   release.begin_finish()
   run_for(edit release, 2)
   release.record(fates)
-  expect release.is_ripe() and release.tangle is none
+  expect release.is_worth_exploring() and release.tangle is none
 
   run_for(edit release, 2)
   release.record(fates)
@@ -154,7 +171,7 @@ test "a map can be finished again, from where it had got to, until no bob is und
 
   run_for(edit release, 2)
   release.record(coral_but(599, :roaming))
-  expect release.can_be_finished() and not release.is_being_finished()
+  expect release.can_be_finished() and release.finish_phase() != :hurrying
   before = release.clock
   release.begin_finish()
   run_for(edit release, 4)

@@ -11,7 +11,7 @@ import ./release { Release }
 // A browser gives up on a GPU that's kept busy for too long at once.
 const most_steps_a_frame = 200
 
-// The chosen release, and one that's being finished, are counted about this many times as often as
+// The chosen release, and one that's being hurried, are counted about this many times as often as
 // any other.
 const urgent_weight = 4
 
@@ -58,7 +58,13 @@ fn Stage.swing(edit self, release: Release) {
     @handkerchiefs[release.id] = Handkerchief(release.square)
   }
 
-  most_steps = if release.is_hurried() { release.longest_stride() } else { most_steps_a_frame }
+  // A new GPU has to make up a finish's steps too, however long ago they were taken.
+  most_steps = if release.has_had_a_finish() {
+    release.longest_stride()
+  } else {
+    most_steps_a_frame
+  }
+
   if edit @handkerchiefs.get(release.id) is some(swinging) {
     swinging.swing_to(
       min(release.steps_due(), swinging.steps.saturating_add(most_steps)),
@@ -87,7 +93,7 @@ pub fn Stage.next_to_count(self, lesson: Lesson) -> Release? {
   waiting = lesson.releases().filter(release => @has_new_fates(release))
   waiting.max_by(release => {
     waited = @turn - (@last_counted.get(release.id)?.turn else 0)
-    is_urgent = release.id == lesson.chosen().id or release.is_being_finished()
+    is_urgent = release.id == lesson.chosen().id or release.finish_phase() == :hurrying
     if is_urgent { waited * urgent_weight } else { waited }
   })
 }

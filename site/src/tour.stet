@@ -27,10 +27,10 @@ pub fn Tour.switch(edit self, is_on: Bool, edit lesson: Lesson) {
 pub fn Tour.advance(edit self, seconds: F64, edit lesson: Lesson) {
   // Once someone has taken over, the tour mustn't sweep away what she's showing.
   if @watching != some(lesson.latest.id) or lesson.is_being_explored() { @watching = none }
-  if not @is_on() or lesson.is_paused or not lesson.latest.is_ripe() { return }
+  if not @is_on() or lesson.is_paused or not lesson.latest.is_worth_exploring() { return }
 
-  // The rest is for looking at the finished map, so none of it is spent on a finish.
-  @rested = if lesson.latest.is_being_finished() { 0.0 } else { @rested + seconds }
+  // The rest is for looking at the finished map, so none of it is spent on a finish's hurry.
+  @rested = if lesson.latest.finish_phase() == :hurrying { 0.0 } else { @rested + seconds }
   if @rested < rest_seconds { return }
 
   if @next_square(lesson) is some(next) {

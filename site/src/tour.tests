@@ -69,7 +69,7 @@ test "the tour doesn't wait for ever for a bob that's stranded" {
   var tour = Tour(), lesson = Lesson(), fates = jumble()
   fates[0] = :roaming
   tour.switch(true, edit lesson)
-  while not lesson.latest.is_ripe() { lesson.advance(0.25) }
+  while not lesson.latest.is_worth_exploring() { lesson.advance(0.25) }
   end_and_wait(edit tour, edit lesson, fates)
   expect lesson.latest.square.magnification() == 8.0
 }
@@ -128,7 +128,7 @@ test "after a finish the tour takes its whole rest, even if bobs are left or it 
   while lesson.latest.id == 0 {
     lesson.advance(0.25)
     lesson.record(0, fates)
-    if not lesson.latest.is_being_finished() { frames_at_rest += 1 }
+    if lesson.latest.finish_phase() != :hurrying { frames_at_rest += 1 }
     tour.advance(0.25, edit lesson)
   }
 

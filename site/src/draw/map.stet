@@ -112,7 +112,7 @@ pub fn draw_drops(
   field: Field,
   measured: Slip?,
 ) {
-  if release.is_over() { return }
+  if release.phase() == :stopped { return }
   clock = F32(release.clock)
   first_stitch = release.square.starting_point(0, 0).to_f32()
   spacing = F32(release.square.spacing())

@@ -27,7 +27,7 @@ test "the last bob to settle is painted before the clock stops" {
   for _ in 0..4 * each(3, 20, 60) { whole.advance(0.25) }
   bob = Bob { at: Vec2.zero(), fate: :settled(0), steps: whole.steps_due() }
   whole.record(List.filled(102_400, bob.fate))
-  while not whole.is_over() { whole.advance(0.25) }
+  while whole.phase() != :stopped { whole.advance(0.25) }
   expect stitch_color(bob, F32(whole.clock), triangle().field).a == 1
 }
 
