@@ -67,8 +67,6 @@ pub type Release {
   // The tallies and the verdicts on a slip come from one count.
   claim @census.is_count_of(@fates)
   claim @census.tallies.size == @rig.layout.spots.size
-  // The clock never runs out on a bob that may yet settle.
-  claim if @stops_at() is not none { @census.swinging == 0 }
   // It's never taken for painted while a bob has no ending.
   claim if @painted_at is not none { @census.caught == @census.swinging }
   // Only `begin_finish` begins a finish, and a release never forgets that it has had one.
@@ -100,6 +98,9 @@ fn Release.has_more_to_hurry(self) -> Bool {
 
 // Once every bob has settled, the clock only has to run until the last drop lands.
 fn Release.stops_at(self) -> F64? {
+  // The clock never runs out on a bob that may yet settle.
+  claim if result is not none { @census.swinging == 0 }
+
   if @census.swinging == 0 { @painted_at } else { none }
 }
 
