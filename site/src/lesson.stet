@@ -15,6 +15,10 @@ import ./tool { Tool }
 // A click releases a square that's this many times narrower than the view.
 const dive_factor = 8.0
 
+// A click replaces a map that isn't this many times as wide as its square, since the two would show
+// much the same.
+const clearly_wider = 1.5
+
 // The camera follows the latest release until it's sent somewhere else, or is moved by hand.
 type Aim = following | visiting(Square) | free
 
@@ -58,7 +62,7 @@ pub type Lesson {
     identical(@latest.rig, old @latest.rig) or (@earlier.is_empty() and @pair is none)
   }
   // The maps are never lost unless the table has changed, or a release was asked for.
-  claim every method except [release, release_in_view, lay_down, start_over, start_over_on] {
+  claim every method except [release, release_in_view, lay_down, start_over] {
     if @latest.rig.layout == old @latest.rig.layout
         and @latest.rig.friction == old @latest.rig.friction {
       @latest.id == old @latest.id and @earlier.size == old @earlier.size
@@ -159,29 +163,42 @@ spec fn has_taken_in(before: Release, after: Release, release_id: Int, fates: [F
   after.is_same_as(before) and after.census.is_count_of(fates) and after.fates.value == fates
 }
 
-// ## Releasing
+// ## Laying down a square
 
-// Lays down a fresh handkerchief, and keeps the maps that surround it.
-pub fn Lesson.release(edit self, wanted: Square) {
-  fitted = wanted.fitted()
-  fresh = if fitted.magnification() < 1.5 { whole_table } else { fitted }
-  @lay_down(fresh, wider => wider.width >= fresh.width * 1.5 and wider.contains(fresh.center))
-}
-
-fn Lesson.lay_down(edit self, fresh: Square, is_kept: fn(Square) -> Bool) {
-  @watch_afresh()
-  @earlier = @releases().filter(wider => is_kept(wider.square))
-  @latest = Release(@latest.id + 1, @latest.rig, fresh)
-  @chosen_id = @latest.id
-}
-
-// Gets ready to follow the next release.
-fn Lesson.watch_afresh(edit self) {
+// Releases a fresh handkerchief, and follows it. Of the maps so far, it keeps those that `is_kept`
+// picks, but none can be kept on a `new_rig`.
+fn Lesson.lay_down(
+  edit self,
+  fresh: Square,
+  is_kept: fn(Square) -> Bool,
+  take new_rig: Rig? = none,
+) {
   // The map that was being looked at joins the backdrop, and fades from its full brightness.
   if not @is_chasing() { @backdrop_light = 1 }
   (@aim, @is_paused, @pair) = (:following, false, none)
+  @earlier = @releases().filter(wider => new_rig is none and is_kept(wider.square))
+  @latest = Release(@latest.id + 1, new_rig else @latest.rig, fresh)
+  @chosen_id = @latest.id
 }
 
+pub fn Lesson.start_over(edit self) { @lay_down(whole_table, _ => false) }
+
+// The square that a click at this point would release.
+pub fn Lesson.square_at(self, point: Point) -> Square {
+  Square { center: point, width: @camera.in_view.width / dive_factor }.fitted()
+}
+
+// A click's rule, which the tour's dives follow too. It keeps the maps that are around the fresh
+// square and clearly wider.
+pub fn Lesson.release(edit self, wanted: Square) {
+  // The whole table always has a map, so a square that would replace that one has to be as wide.
+  fitted = wanted.fitted()
+  fresh = if fitted.magnification() < clearly_wider { whole_table } else { fitted }
+  @lay_down(fresh, wider => wider.is_around(fresh) and wider.width >= fresh.width * clearly_wider)
+}
+
+// The rule of Release here. It releases the map that the view is on again, or else a square that's
+// clearly finer than the map under the view, and keeps every map that's around that square.
 pub fn Lesson.release_in_view(edit self) {
   // It keeps every wider map around the fresh square, unless that's within a doubling of ×4,096.
   claim every was in old @releases() {
@@ -194,38 +211,37 @@ pub fn Lesson.release_in_view(edit self) {
   claim if old @aim == :following { identical(@latest.square, old @latest.square) }
   claim @latest.id > old @latest.id
 
-  if @square_here() is some(fresh) {
-    @lay_down(fresh, wider => wider.is_around(fresh))
-  } else {
-    @release(@camera.in_view)
+  seen = @camera.in_view
+  fresh = match @whereabouts() {
+    :on(same) => same
+    :inside(under) if under.width >= least_width * 2.0 =>
+      Square { ..seen, width: min(seen.width, under.width / 2.0) }.fitted()
+
+    // That map is too fine to be halved, so the view is released as a clicked square would be.
+    :inside(_) => return @release(seen)
   }
+
+  @lay_down(fresh, wider => wider.is_around(fresh))
 }
 
-// The square that's being followed or looked at, or else one that's clearly finer than the map
-// under the view. It's none if that map is too fine to be halved.
-fn Lesson.square_here(self) -> Square? {
-  if @aim == :following { return @latest.square }
+// The view is on a map's square, or else it's inside the finest one that's around it.
+type Whereabouts = on(Square) | inside(Square)
+
+fn Lesson.whereabouts(self) -> Whereabouts {
+  // A view that's following a release counts as on it, wherever it has got to.
+  if @aim == :following { return :on(@latest.square) }
   (seen, releases) = (@camera.in_view, @releases())
 
   // Zooming in and out again can leave the view a fraction of a pixel off its map.
   if releases.last_where(one => one.square.remoteness(seen) < 1e-3) is some(same) {
-    return same.square
+    return :on(same.square)
   }
 
-  under = releases.last_where(one => one.square.is_around(seen)) else return whole_table
-  if under.square.width < least_width * 2.0 { return none }
-  Square { center: seen.center, width: min(seen.width, under.square.width / 2.0) }.fitted()
+  under = releases.last_where(one => one.square.is_around(seen)) else return :on(whole_table)
+  :inside(under.square)
 }
 
-pub fn Lesson.start_over(edit self) { @start_over_on(@latest.rig) }
-
-// Wipes every map, and lays a handkerchief over the whole table.
-fn Lesson.start_over_on(edit self, take rig: Rig) {
-  @watch_afresh()
-  @earlier = []
-  @latest = Release(@latest.id + 1, rig, whole_table)
-  @chosen_id = @latest.id
-}
+// ## Finishing
 
 // Hurries the chosen map to its end, unless that's already under way or done.
 pub fn Lesson.finish(edit self) {
@@ -260,11 +276,6 @@ pub fn Lesson.finish(edit self) {
 
     if wider.id == @chosen_id { wider.begin_finish() }
   }
-}
-
-// The square that a click at this point would release.
-pub fn Lesson.square_at(self, point: Point) -> Square {
-  Square { center: point, width: @camera.in_view.width / dive_factor }.fitted()
 }
 
 // ## Looking around
@@ -382,5 +393,7 @@ fn Lesson.rearrange(edit self, change: fn(edit Layout)) {
 }
 
 pub fn Lesson.set_up(edit self, take layout: Layout, friction: Friction) {
-  if layout != @layout() or friction != @friction() { @start_over_on(Rig(layout, friction)) }
+  if layout != @layout() or friction != @friction() {
+    @lay_down(whole_table, _ => false, new_rig: Rig(layout, friction))
+  }
 }

@@ -52,6 +52,14 @@ test "a fresh square keeps just the maps that surround it" {
   expect lesson.releases().map(one => one.square) == [whole_table]
 }
 
+test "a click replaces a map that isn't half as wide again as its square" {
+  (times, kept) = each((1.4, 0), (1.6, 1), (11.0, 1), (13.0, 2))
+  var lesson = Lesson()
+  for fresh in [magnified(8.0), magnified(times)] { lesson.release(fresh) }
+  expect lesson.earlier.map(one => one.square) == [whole_table, magnified(8.0)][..kept]
+  expect lesson.latest.square == (if kept == 0 { whole_table } else { magnified(times) })
+}
+
 test "an earlier release swings on" {
   var lesson = Lesson()
   lesson.release(patch(0.6, x: 1.0))
