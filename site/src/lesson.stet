@@ -50,6 +50,8 @@ pub type Lesson {
   claim every method except [choose, sit_back] {
     if @latest.id == old @latest.id { @chosen_id == old @chosen_id }
   }
+  // Choosing a map sends the camera there, so a release that it's following is the chosen one.
+  claim if @aim == :following { @chosen_id == @latest.id }
   // An id is never used again for other bobs, and a new release inherits no count.
   claim every method {
     @latest.is_same_as(old @latest)
@@ -127,6 +129,9 @@ pub fn Lesson.advance(edit self, seconds: F64) {
 
 // Whether the camera has pulled back from a small square, to watch its cloth cross the table.
 pub fn Lesson.is_chasing(self) -> Bool {
+  // The tether and the close-up go by the chosen cloth, and that's the one that's chased.
+  claim if result { identical(@chosen(), @latest) }
+
   @aim == :following and @latest.square != whole_table and @latest.is_traveling()
 }
 
@@ -175,10 +180,9 @@ fn Lesson.lay_down(
 ) {
   // The map that was being looked at joins the backdrop, and fades from its full brightness.
   if not @is_chasing() { @backdrop_light = 1 }
-  (@aim, @is_paused, @pair) = (:following, false, none)
   @earlier = @releases().filter(wider => new_rig is none and is_kept(wider.square))
   @latest = Release(@latest.id + 1, new_rig else @latest.rig, fresh)
-  @chosen_id = @latest.id
+  (@chosen_id, @aim, @is_paused, @pair) = (@latest.id, :following, false, none)
 }
 
 pub fn Lesson.start_over(edit self) { @lay_down(whole_table, _ => false) }

@@ -43,14 +43,8 @@ fn stitch_color(bob: Bob, clock: F32, field: Field, is_dyed: Bool = true) -> Rgb
 }
 
 // A texture with one pixel for each stitch, which is clear until it's painted.
-pub fn paint(
-  edit frame: Frame,
-  bobs: Grid<Bob>,
-  release: Release,
-  field: Field,
-  measured: Slip?,
-) -> Texture {
-  clock = F32(release.clock)
+pub fn paint(edit frame: Frame, bobs: Grid<Bob>, release: Release, measured: Slip?) -> Texture {
+  (clock, field) = (F32(release.clock), release.rig.field)
   frame.render_to_texture(
     stitches_across,
     stitches_across,
@@ -109,11 +103,10 @@ pub fn draw_drops(
   lens: Lens,
   bobs: Grid<Bob>,
   release: Release,
-  field: Field,
   measured: Slip?,
 ) {
   if release.phase() == :stopped { return }
-  clock = F32(release.clock)
+  (clock, field) = (F32(release.clock), release.rig.field)
   first_stitch = release.square.starting_point(0, 0).to_f32()
   spacing = F32(release.square.spacing())
   radius = max(lens.span / stitches_across * 0.75, 1)

@@ -5,12 +5,12 @@ import graphics { Frame, RenderPass }
 import shading { vec2 }
 import ../lens { Lens }
 import ../lesson { Lesson }
-import ../release { Release }
 import ../square { Square, whole_table }
 import ../stage { Stage }
 import ./cloth
 import ./map
 import ./marks
+import ./scene { Scene }
 import ./tabletop
 import ./traces
 
@@ -42,7 +42,7 @@ pub fn draw_table(canvas: HTMLCanvasElement, stage: Stage, lesson: Lesson, offer
     lesson.camera.in_view,
     lesson.backdrop_light,
     (edit pass, lens) => {
-      if lesson.is_chasing() { marks.draw_tether(edit pass, lens, lesson.latest.extent()) }
+      if lesson.is_chasing() { marks.draw_tether(edit pass, lens, lesson.chosen().extent()) }
       if offered is some(next) { marks.draw_frame(edit pass, lens, next) }
     },
   )
@@ -79,40 +79,28 @@ fn draw_scene(
 ) {
   var frame = start_frame(canvas)
   (lens, field) = (lens_for(frame, in_view), lesson.field())
-  chosen = lesson.chosen()
-
-  // Finer squares would hide part of a map that's being measured, so they're only outlined.
-  front = if lesson.is_measuring { chosen } else { lesson.latest }
-  shown = uncovered(lesson.releases().filter(release => release.id <= front.id), lens)
-  outlined = lesson.releases().filter(release => release.id > front.id)
-  maps = shown.map(release => {
-    map.paint(edit frame, stage.bobs(release), release, field, lesson.slip_on(release))
+  Scene { maps, outlines, chosen } = Scene(lesson, lens, backdrop_light)
+  paints = maps.map(layer => {
+    map.paint(edit frame, stage.bobs(layer.release), layer.release, layer.measured)
   })
 
   grain = cloth.graininess(in_view, chosen.square)
   woven = cloth.weave(edit frame, lens, stage.bobs(chosen), chosen, grain)
   frame.render_to_screen(tabletop.felt, (edit pass) => {
     tabletop.draw(edit pass, lens, field)
-    for k, release in shown {
-      light = if release.id == front.id { 1 } else { backdrop_light }
-      map.draw(edit pass, lens, release.square, maps[k], light)
+    for k, layer in maps {
+      map.draw(edit pass, lens, layer.release.square, paints[k], layer.light)
     }
 
     cloth.draw(edit pass, woven, chosen.square)
-    map.draw_drops(edit pass, lens, stage.bobs(chosen), chosen, field, lesson.slip_on(chosen))
-    for release in outlined { marks.draw_frame(edit pass, lens, release.square) }
+    map.draw_drops(edit pass, lens, stage.bobs(chosen), chosen, lesson.slip_on(chosen))
+    for square in outlines { marks.draw_frame(edit pass, lens, square) }
     if lesson.pair is some(pair) { traces.draw(edit pass, lens, pair, lesson.seconds_traced) }
     if chosen.gathering_place() is some(place) { marks.draw_arrows(edit pass, lens, place) }
 
     tabletop.draw_magnets(edit pass, lens, field)
     mark(edit pass, lens)
   })
-}
-
-// A map that fills the picture hides the wider ones, each of which would be as slow to draw.
-fn uncovered(releases: [Release], lens: Lens) -> List<Release> {
-  lowest = releases.find_last_where(release => lens.is_filled_by(release.square)) else 0
-  releases[lowest..].list()
 }
 
 // This leaves out the maps, which would flash by too fast to look at. It always frames the whole
