@@ -17,8 +17,28 @@ import ./specks
 // A spot is a bell curve that's cut off at this many standard deviations.
 const reach: F32 = 2.6
 
+// The volume under `bell`. It's less than a whole bell curve's 2π, because of that cut.
+const bell_volume: F32 = 5.3
+
+// A spot's standard deviation is this share of the gap to its neighbor, at which the spots overlap
+// enough to add up to an even sheet.
+const spread_per_gap: F32 = 0.62
+
+// Neighbors that are far apart have gone their own ways, and no cloth lies between them. So a spot
+// shrinks to a speck as its gap grows from the first of these to the second, which are in stitches.
+// They're a matter of looks.
+const fraying_strain: F32 = 24
+const frayed_strain: F32 = 44
+
+// Cloth that's stretched both ways frays this many times sooner than a thread does, since its spots
+// cover far more pixels.
+const sheet_weakness: F32 = 5
+
 // The variance of a spot that doesn't stretch at all, in square stitches.
 const speck_variance: F32 = 0.05
+
+// In square pixels. It keeps the thinnest spot from slipping between them.
+const least_variance: F32 = 0.3
 
 // `across` and `down` are one standard deviation along each of its axes, in pixels. At its middle
 // it's as thick as this many `layers` of flat cloth.
@@ -32,14 +52,15 @@ pub fn graininess(in_view: Square, square: Square) -> F32 {
 }
 
 // What sizes the spots in one picture. In flat cloth, neighbors are `pitch` pixels apart. A spot
-// stretches no further than it would for a neighbor that's `widest_gap` pixels away.
-data Loom { pitch: F32, widest_gap: F32 }
+// stretches no further than it would for a neighbor that's `widest_gap` pixels away. Smooth
+// cloth has no such limit.
+data Loom { pitch: F32, widest_gap: F32? }
 
 fn Loom.new(lens: Lens, square: Square, grain: F32) -> Loom {
   least_pitch = lens.span / stitches_across
   Loom {
     pitch: max(least_pitch, F32(square.spacing()) * lens.scale),
-    widest_gap: (least_pitch + 2) / max(grain, 1e-6),
+    widest_gap: if grain > 0 { (least_pitch + 2) / grain } else { none },
   }
 }
 
@@ -95,24 +116,28 @@ fn stretch(before: Bob, bob: Bob, after: Bob) -> Vec2 {
 
 // The spot for a bob whose neighbors are `warp` and `weft` away.
 fn Loom.spot_between(self, warp: Vec2, weft: Vec2) -> Spot {
-  strain = max(max(warp.length(), weft.length()), 5 * sqrt(abs(warp.cross(weft)))) / @pitch
-  spread = 0.62 * smoothstep(44, 24, strain)
+  (longer_gap, area) = (max(warp.length(), weft.length()), abs(warp.cross(weft)))
+  strain = max(longer_gap, sheet_weakness * sqrt(area)) / @pitch
+  spread = spread_per_gap * smoothstep(frayed_strain, fraying_strain, strain)
   (u, v) = (@shortened(warp) * spread, @shortened(weft) * spread)
 
-  // These are the columns of the Cholesky factor of the spot's covariance. The blur that's added to
-  // it keeps the thinnest spot from slipping between pixels.
-  blur = max(0.3, min(@pitch, @widest_gap * 2).powi(2) * speck_variance)
+  // These are the columns of the Cholesky factor of the spot's covariance, with a speck's added.
+  speck_pitch = if @widest_gap is some(widest) { min(@pitch, widest * 2) } else { @pitch }
+  blur = max(least_variance, speck_pitch.powi(2) * speck_variance)
   width = sqrt(u.x * u.x + v.x * v.x + blur)
   lean = (u.x * u.y + v.x * v.y) / width
   height = sqrt(max(u.y * u.y + v.y * v.y - lean * lean, 0) + blur)
 
-  // A spot that's kept small is no thicker than a frayed speck, or its color would be lost in
-  // glare.
-  layers = min(@pitch * @pitch / (width * height), 1 / speck_variance) / 5.3
+  // A spot holds one stitch's thread. But one that's kept small is no thicker than a frayed speck,
+  // or its color would be lost in glare.
+  layers = min(@pitch * @pitch / (width * height), 1 / speck_variance) / bell_volume
   Spot { across: vec2(width, lean), down: vec2(0, height), layers }
 }
 
-fn Loom.shortened(self, gap: Vec2) -> Vec2 { gap * (@widest_gap / max(gap.length(), @widest_gap)) }
+fn Loom.shortened(self, gap: Vec2) -> Vec2 {
+  widest = @widest_gap else return gap
+  gap * (widest / max(gap.length(), widest))
+}
 
 // A bob soaks up a magnet's dye for as long as it lingers there.
 fn tint(bob: Bob, column: Int, row: Int) -> Rgb {

@@ -44,3 +44,15 @@ test "stretched cloth is smooth in the whole table's view and on its own square,
   expect graininess(Square { ..square, width: 0.59 }, square) < 0.02
   expect graininess(Square { ..square, center: vec2(1, 0).to_f64() }, square) == 1
 }
+
+test "flat cloth is an even sheet that's one layer thick" {
+  spot = Loom { pitch: 10, widest_gap: none }.spot_between(vec2(10, 0), vec2(0, 10))
+  at = each(vec2(0, 0), vec2(5, 0), vec2(5, 5))
+  var layers: F32 = 0
+  for k in 0..49 {
+    bob = vec2(F32(k % 7 - 3), F32(k / 7 - 3)) * 10
+    layers += spot.layers * bell((at - bob) / spot.across.x)
+  }
+
+  expect (layers - 1).abs() < 0.05
+}
