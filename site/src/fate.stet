@@ -39,6 +39,9 @@ pub fn Fate.ending(self) -> Ending? {
   }
 }
 
+// A bob that has no ending doesn't count as ending differently.
+pub fn differs(other: Ending?, own: Ending) -> Bool { other is some(ending) and ending != own }
+
 // The fate one step later.
 pub fn Fate.after(self, step: Step) -> Fate {
   // An assignment is never taken back or changed.

@@ -1,7 +1,7 @@
 // Two bobs that start one stitch or one slip apart, traced on the CPU from start to finish.
 import shading { Vec2 }
 import ./dyes { dyes }
-import ./fate { MagnetId }
+import ./fate { Ending, MagnetId, differs }
 import ./lengths
 import ./pendulum { Bob, Field }
 import ./slip { Slip }
@@ -12,17 +12,8 @@ import ./square { Point, Square }
 const steps_per_round = 5000
 const most_rounds = 4
 
-pub type Ending = settled(MagnetId) | caught | unknown
-
-pub fn Ending.magnet(self) -> MagnetId? {
-  if self is :settled(magnet) { magnet } else { none }
-}
-
-fn Ending.differs_from(self, other: Ending) -> Bool {
-  self != :unknown and other != :unknown and self != other
-}
-
-pub data Trace { path: List<Vec2>, ending: Ending }
+// It has no `ending` if it was given up on.
+pub data Trace { path: List<Vec2>, ending: Ending? }
 
 fn Trace.new(start: Point, field: Field) -> Trace {
   var bob = Bob { at: start.to_f32() }
@@ -31,15 +22,20 @@ fn Trace.new(start: Point, field: Field) -> Trace {
     for _ in 0..steps_per_round {
       bob.swing(field)
       path.push(bob.at)
-      if bob.fate.resting_place() is some(magnet) {
-        return Trace { path, ending: :settled(magnet) }
-      }
+      if bob.fate is :settled(_) { break }
     }
 
-    if bob.fate == :caught { return Trace { path, ending: :caught } }
+    if bob.fate.ending() is not none { break }
   }
 
-  Trace { path, ending: :unknown }
+  Trace { path, ending: bob.fate.ending() }
+}
+
+// The magnet where it ends, if it ends at one.
+pub fn Trace.magnet(self) -> MagnetId? { MagnetId.of(try @ending) }
+
+fn Trace.ends_differently(self, other: Trace) -> Bool {
+  @ending is some(own) and differs(other.ending, own)
 }
 
 // Where the bob is after this many steps. It stays at the end of its path.
@@ -66,12 +62,12 @@ pub fn Pair.across(slip: Slip, square: Square, point: Point, field: Field) -> Pa
   first = Trace(square.starting_point(column, row), field)
   partners = slip.partners(column, row)
     .map(((across, down)) => Trace(square.starting_point(across, down), field))
-  second = partners.first_where(other => first.ending.differs_from(other.ending)) else partners[0]
+  second = partners.first_where(other => first.ends_differently(other)) else partners[0]
   Pair { point, first, second, gap: slip.length(square.spacing()) }
 }
 
 pub fn Pair.story(self) -> Text {
-  outcome = match (place(@first.ending), place(@second.ending)) {
+  outcome = match (@first.place(), @second.place()) {
     (some(one), some(other)) if one == other => "Both end {one}."
     (some(one), some(other)) => "One ends {one}, and the other {other}."
     else => "It would take too long to follow both to the end."
@@ -80,10 +76,7 @@ pub fn Pair.story(self) -> Text {
   "Two bobs start {lengths.describe(@gap)} apart. {outcome}"
 }
 
-fn place(ending: Ending) -> Text? {
-  match ending {
-    :settled(magnet) => "at {dyes[magnet].name}"
-    :caught => "between the magnets"
-    :unknown => none
-  }
+fn Trace.place(self) -> Text? {
+  if @ending is none { return none }
+  if @magnet() is some(magnet) { "at {dyes[magnet].name}" } else { "between the magnets" }
 }

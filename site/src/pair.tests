@@ -1,5 +1,6 @@
 import shading { random }
 import vectors { vec2 }
+import ./fate { Fate }
 import ./handkerchief { Handkerchief }
 import ./pendulum { Friction }
 import ./samples { either_side, rig_of, triangle }
@@ -63,8 +64,7 @@ test "in the finest square, a traced bob ends at the magnet that paints its stit
   var painter = Handkerchief(finest).bobs.at(31, 166)
   for _ in 0..4500 { painter.swing(field) }
   traced = Pair(finest, finest.starting_point(31, 166), field).first
-  expect traced.ending.magnet() == painter.fate.resting_place()
-    and traced.ending.magnet() is not none
+  expect traced.magnet() == painter.fate.resting_place() and traced.magnet() is not none
 }
 
 test "in any square, the traced bobs start exactly where the map's own bobs do" (seed: u32) {
@@ -115,8 +115,8 @@ test "the second bob is the first partner that ends differently, or else the fir
 // Each of these starts is the last one in its row that reaches Gold, on the way in to the hollow.
 test "a caught partner ends differently, but one that's given up on doesn't" {
   (reach_mm, column, on_its_left, outcome) = each(
-    (200, 186, Ending.caught, "One ends at Gold, and the other between the magnets."),
-    (197, 175, Ending.unknown, "Both end at Gold."),
+    (200, 186, Fate.caught.ending(), "One ends at Gold, and the other between the magnets."),
+    (197, 175, none, "Both end at Gold."),
   )
   field = rig_of(either_side(reach_mm)).field
   expect Trace(whole_table.starting_point(column - 1, 160), field).ending == on_its_left

@@ -1,5 +1,5 @@
 // A slip of the hand, and whether it changes where a bob ends.
-import ./fate { Ending, Fate }
+import ./fate { Fate, differs }
 import ./square { bob_count, stitches_across }
 
 pub table Slip | stitches: Int {
@@ -44,8 +44,6 @@ pub fn Slip.verdict(self, column: Line, row: Line, fate_at: fn(Line, Line) -> Fa
 
   :not_known
 }
-
-fn differs(other: Ending?, own: Ending) -> Bool { other is some(ending) and ending != own }
 
 // The verdict on the start with this index in `fates`, which are a square's, in rows.
 fn Slip.verdict_in(self, fates: [Fate], start: Int) -> Verdict {

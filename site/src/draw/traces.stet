@@ -30,7 +30,7 @@ pub fn draw(edit pass: RenderPass, lens: Lens, pair: Pair, seconds: F64) {
 }
 
 fn color_at(step: Size, own: Trace, other: Trace) -> Rgb {
-  magnet = own.ending.magnet() else return white
+  magnet = own.magnet() else return white
   white.mix(dyes.color_of(magnet), smoothstep(0.02, 0.1, (own.at(step) - other.at(step)).length()))
 }
 

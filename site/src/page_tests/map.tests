@@ -30,7 +30,7 @@ fn check_map(tab: BrowserTab, field: Field, is_measured: Bool = false) -> List<M
     endings = List.filled_by(block * block, n => {
       start =
         vec2(x + F64(n % block - block / 2) * 1.5, y + F64(n / block - block / 2) * 1.5) / 100.0
-      Pair(whole_table, start, field).first.ending.magnet()
+      Pair(whole_table, start, field).first.magnet()
     })
 
     if endings.all(ending => ending == endings[0]) {
