@@ -85,7 +85,7 @@ fn obey(command: Action) {
     :trace_here => @lesson.trace_in_view()
     :measure => @lesson.measure(not @lesson.is_measuring, @lesson.slip)
     :start_over => @lesson.start_over()
-    :pause => @lesson.is_paused = not @lesson.is_paused
+    :pause => @lesson.pause_or_resume()
     :finish => @lesson.finish()
     :help => @shows_help = true
   }

@@ -36,7 +36,7 @@ pub type Lesson {
   pub readonly seconds_traced: F64 = 0.0,
   pub readonly is_measuring: Bool = false,
   pub readonly slip: Slip = :one,
-  pub is_paused: Bool = false,
+  pub readonly is_paused: Bool = false,
   is_sliding_magnet: Bool = false,
 }
   // Every map that's kept was made on the table as it stands now.
@@ -126,6 +126,8 @@ pub fn Lesson.advance(edit self, seconds: F64) {
   @latest.advance(seconds)
   for edit wider in @earlier { wider.advance(seconds) }
 }
+
+pub fn Lesson.pause_or_resume(edit self) { @is_paused = not @is_paused }
 
 // Whether the camera has pulled back from a small square, to watch its cloth cross the table.
 pub fn Lesson.is_chasing(self) -> Bool {

@@ -21,7 +21,7 @@ test "nothing swings while the lesson is paused" {
   var lesson = Lesson()
   run_for(edit lesson, 3)
   clock = lesson.latest.clock
-  lesson.is_paused = true
+  lesson.pause_or_resume()
   run_for(edit lesson, 3)
   expect 0.0 < lesson.latest.clock and lesson.latest.clock == clock
 }
@@ -183,16 +183,16 @@ test "a release that follows a finish is held, and then goes at its usual pace" 
 
 test "finishing resumes the lesson, but asking again does nothing" {
   var lesson = Lesson()
-  lesson.is_paused = true
+  lesson.pause_or_resume()
   lesson.finish()
   run_for(edit lesson, 1)
   clock = lesson.latest.clock
-  lesson.is_paused = true
+  lesson.pause_or_resume()
   lesson.finish()
   run_for(edit lesson, 10)
   expect lesson.is_paused and 0.0 < clock and lesson.latest.clock == clock
 
-  lesson.is_paused = false
+  lesson.pause_or_resume()
   run_for(edit lesson, 2)
   expect lesson.latest.clock > 100_000.0
 }

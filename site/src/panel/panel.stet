@@ -28,7 +28,7 @@ pub view Panel(edit lesson: Lesson, children: view()) {
       <button
         class="icon"
         aria-label={if @lesson.is_paused { "Resume" } else { "Pause" }}
-        on.click={@lesson.is_paused = not @lesson.is_paused}
+        on.click={@lesson.pause_or_resume()}
       >
         <Icon name={if @lesson.is_paused { icons.play } else { icons.pause }}/>
       </button>

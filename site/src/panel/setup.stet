@@ -21,7 +21,7 @@ pub view Setup(edit lesson: Lesson) {
           <button
             aria-label="Move {dye.name}"
             title="{dye.name} is at ({spot.x}, {spot.y}) mm. The arrow keys move it."
-            style.color="rgb({dye.hex >> 16} {(dye.hex >> 8) & 255} {dye.hex & 255})"
+            style.color="{dye.css_color()}"
             on.keydown={nudge_by_key(event, MagnetId(magnet), edit @lesson)}
           ></button>
         }

@@ -1,19 +1,20 @@
 // The count of bobs, set out as a sum.
 import ../census { Census }
-import ../dyes { dyes }
+import ../dyes { Dye, dyes }
+
+// The bobs that have no magnet yet are shown in this.
+const undyed = Dye { name: "Swinging", hex: 0x9aa6cf }
 
 pub view Tallies(census: Census, undecided: Size) {
   <ul class="tallies" aria-label="Where the bobs are">
     <Tally
-      name="Swinging"
+      dye={undyed}
       count={census.swinging}
       total={census.released}
-      hex={0x9aa6cf}
       notes={notes_on(census.caught, undecided)}
     />
     for magnet, count in census.tallies key magnet {
-      dye = dyes[magnet]
-      <Tally name={dye.name} count={count} total={census.released} hex={dye.hex}/>
+      <Tally dye={dyes[magnet]} count={count} total={census.released}/>
     }
     <li class="total"><span>"Released "</span><b>{census.released.with_commas()}</b></li>
   </ul>
@@ -47,9 +48,9 @@ expect notes_on(21_334, 362) == [
   "362 of these are undecided, and may stay so.",
 ]
 
-view Tally(name: Str, count: Size, total: Size, hex: u32, notes: [Text] = []) {
-  <li style.color="rgb({hex >> 16} {(hex >> 8) & 255} {hex & 255})">
-    <span>"{name} "</span>
+view Tally(dye: Dye, count: Size, total: Size, notes: [Text] = []) {
+  <li style.color="{dye.css_color()}">
+    <span>"{dye.name} "</span>
     <span class="bar"><i style.width="{100.0 * F64(count) / F64(max(total, 1))}%"></i></span>
     <b>{count.with_commas()}</b>
     for k, note in notes key k { <small>{note}</small> }
