@@ -134,6 +134,16 @@ pub fn are_about(figures: [Int], expected: [Int]) -> Bool {
   }
 }
 
+// Rounding may move a share by 0.2.
+pub fn chart_reads(tab: BrowserTab, lengths: [Text], shares: [F64]) -> Bool {
+  rows = tab.texts(css(".slips label"))
+  rows.size == 5 and every k in 0..5 {
+    any tenths in -2..=2 {
+      rows[k] == "{lengths[k]} {(shares[k] + F64(tenths) / 10.0).to_fixed(1)}%"
+    }
+  }
+}
+
 // Opens the page, and drags magnets to these places. Gold and Coral start in the Triangle, and each
 // one that's added starts at (0, 120).
 pub fn open_table(places: [(Int, Int)]) -> BrowserTab {

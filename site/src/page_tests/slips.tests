@@ -2,24 +2,14 @@
 import test_tabs { BrowserTab, becomes_true, css, open_tab, wait }
 import ../samples { either_side }
 import ./helpers {
-  are_about, caught, click_at, click_the_tangle, is_pressed, look_after, open_page, open_table,
-  open_without_tour, point_to, seen_at, tallies, tangle_tallies, triangle_tallies, verdicts,
-  wait_until_all_settle,
+  are_about, caught, chart_reads, click_at, click_the_tangle, is_pressed, look_after, open_page,
+  open_table, open_without_tour, point_to, seen_at, tallies, tangle_tallies, triangle_tallies,
+  verdicts, wait_until_all_settle,
 }
 
 with test_tabs
 
 const lengths_on_the_first_map: List<Text> = ["1.5 mm", "3.0 mm", "6.0 mm", "1.2 cm", "2.4 cm"]
-
-// Rounding may move a share by 0.2.
-fn chart_reads(tab: BrowserTab, lengths: [Text], shares: [F64]) -> Bool {
-  rows = tab.texts(css(".slips label"))
-  rows.size == 5 and every k in 0..5 {
-    any tenths in -2..=2 {
-      rows[k] == "{lengths[k]} {(shares[k] + F64(tenths) / 10.0).to_fixed(1)}%"
-    }
-  }
-}
 
 fn shows_the_first_map(tab: BrowserTab) -> Bool {
   chart_reads(tab, lengths_on_the_first_map, [49.2, 63.3, 74.3, 82.4, 88.4])
